@@ -1,0 +1,69 @@
+// Who has which fruit, and the one way that it changes hands.
+import json { Json }
+import ./fruit { Basket, Fruit }
+import ./values { Swap, Values }
+
+pub data Trader { values: Values, stock: Basket }
+
+// `hold` is the fruit in the player's boat.
+pub data Boats { hold: Basket, traders: List<Trader> }
+
+// `to` is a position in the list of traders.
+pub data Offer { to: Int, swap: Swap }
+pub Offer is Json
+
+// How well off a trader is, by their own values.
+pub spec fn Trader.wealth(self) -> Int {
+  Fruit.all.sum(fruit => @stock.count(fruit) * @values.of(fruit))
+}
+
+pub spec fn Boats.total(self, fruit: Fruit) -> Int {
+  @hold.count(fruit) + @traders.sum(trader => trader.stock.count(fruit))
+}
+
+// An offer can only be made with fruit that both sides really have.
+pub fn Boats.allows(self, offer: Offer) -> Bool {
+  0 <= offer.to < @traders.size
+    and @hold.covers(offer.swap.give)
+    and @traders[offer.to].stock.covers(offer.swap.get)
+}
+
+// Says that these are the same traders, with the same values, and the same fruit among them all.
+pub spec fn is_reshuffle(before: Boats, after: Boats) -> Bool {
+  after.traders.size == before.traders.size
+    and (every i in 0..before.traders.size { after.traders[i].values == before.traders[i].values })
+    and (every fruit: Fruit { after.total(fruit) == before.total(fruit) })
+}
+
+// Makes the swap if the trader accepts it, and returns whether they did.
+pub fn Boats.trade(edit self, offer: Offer) -> Bool {
+  claim result == old (@allows(offer) and @traders[offer.to].values.accepts(offer.swap))
+  claim if not result { identical(self, old self) }
+  claim if result {
+    every fruit: Fruit {
+      @hold.count(fruit)
+        == old @hold.count(fruit) - offer.swap.give.count(fruit) + offer.swap.get.count(fruit)
+    }
+  }
+
+  claim is_reshuffle(old self, self)
+  claim every i in 0..@traders.size { i == offer.to or @traders[i] == (old @traders)[i] }
+  claim every i in 0..@traders.size { @traders[i].wealth() >= (old @traders)[i].wealth() }
+
+  if not @allows(offer) { return false }
+  trader = @traders[offer.to]
+  if not trader.values.accepts(offer.swap) { return false }
+
+  @traders[offer.to] = trader.after(offer.swap)
+  @hold = @hold.without(offer.swap.give).plus(offer.swap.get)
+  true
+}
+
+fn Trader.after(self, swap: Swap) -> Trader {
+  proved require @stock.covers(swap.get)
+
+  // The swaps that a trader accepts are exactly those that leave them no worse off.
+  claim @values.accepts(swap) == (result.wealth() >= @wealth())
+
+  Trader { values: @values, stock: @stock.without(swap.get).plus(swap.give) }
+}
