@@ -1,0 +1,88 @@
+// What a trader's answers reveal. Nothing here is ever given the trader's real values.
+import ./fruit { Basket, Fruit }
+import ./values { Swap, Value, Values, top_value }
+
+pub data Answer { swap: Swap, is_yes: Bool }
+
+// A chart keeps whole sets of values, and not a range for each fruit, since an answer such as "a
+// mango is worth more than two limes" ties fruits together.
+pub type Chart { pub readonly possible: List<Values> }
+
+pub data Span { low: Int, high: Int }
+
+pub const scale: List<Value> = [1, 2, 3, 4, 5, 6, 7, 8, 9, 10, 11, 12]
+
+// Whether a trader with these values would have given all of these answers.
+pub fn fits(values: Values, answers: [Answer]) -> Bool {
+  answers.all(answer => values.accepts(answer.swap) == answer.is_yes)
+}
+
+// Reads a number's four digits in base twelve as a set of values.
+fn values_numbered(number: Size) -> Values {
+  Values {
+    mango: number % 12 + 1,
+    coconut: number / 12 % 12 + 1,
+    lime: number / 144 % 12 + 1,
+    mangosteen: number / 1728 % 12 + 1,
+  }
+}
+
+spec fn number_of(values: Values) -> Int {
+  values.mango
+    - 1
+    + 12 * (values.coconut - 1)
+    + 144 * (values.lime - 1)
+    + 1728 * (values.mangosteen - 1)
+}
+
+fn all_values() -> List<Values> {
+  claim every values: Values { result.has(values) }
+
+  all = List.filled_by(12 * 1728, number => values_numbered(number))
+  prove every values: Values { all[number_of(values)] == values }
+  all
+}
+
+pub fn Chart.new(answers: [Answer]) -> Chart {
+  claim every values: Values { result.possible.has(values) == fits(values, answers) }
+
+  Chart { possible: all_values().filter(values => fits(values, answers)) }
+}
+
+// Returns the chart as it would be after one more answer.
+pub fn Chart.after(self, answer: Answer) -> Chart {
+  claim every values: Values {
+    result.possible.has(values)
+      == (@possible.has(values) and values.accepts(answer.swap) == answer.is_yes)
+  }
+
+  Chart { possible: @possible.filter(values => values.accepts(answer.swap) == answer.is_yes) }
+}
+
+// Counts the possibilities that give this fruit each value, from 1 up. A count of 0 is crossed off.
+pub fn Chart.row(self, fruit: Fruit) -> [Int; top_value] {
+  claim every value: Value {
+    (result[value - 1] > 0) == any values in @possible { values.of(fruit) == value }
+  }
+
+  var counts = [0; top_value]
+  for values in @possible { counts[values.of(fruit) - 1] += 1 }
+  counts
+}
+
+// Returns the least and the most that a basket could be worth to the trader.
+pub fn Chart.worth(self, basket: Basket) -> Span? {
+  worths = @possible.map(values => values.worth(basket))
+  Span { low: try worths.min(), high: try worths.max() }
+}
+
+pub fn Span.in_words(self) -> Text {
+  if @low == @high { "{@low}" } else { "{@low}–{@high}" }
+}
+
+// A value is crossed off if the answers contradict it, whatever the other fruits are worth, and
+// never otherwise.
+pub proof fn crosses_off_just_the_contradicted(answers: [Answer], fruit: Fruit, value: Value) {
+  claim (Chart(answers).row(fruit)[value - 1] > 0)
+    == any values: Values { values.of(fruit) == value and fits(values, answers) }
+}
