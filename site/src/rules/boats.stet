@@ -35,6 +35,22 @@ pub spec fn is_reshuffle(before: Boats, after: Boats) -> Bool {
     and (every fruit: Fruit { after.total(fruit) == before.total(fruit) })
 }
 
+// Says that fruit has only moved between the player and this trader, who is no worse off for it.
+pub spec fn is_exchange(before: Boats, after: Boats, to: Int) -> Bool {
+  if not (0 <= to < before.traders.size and after.traders.size == before.traders.size) {
+    return false
+  }
+
+  (was, now) = (before.traders[to], after.traders[to])
+  now.values == was.values
+    and now.wealth() >= was.wealth()
+    and (every i in 0..before.traders.size { i == to or after.traders[i] == before.traders[i] })
+    and (every fruit: Fruit {
+      after.hold.count(fruit) + now.stock.count(fruit)
+        == before.hold.count(fruit) + was.stock.count(fruit)
+    })
+}
+
 // Makes the swap if the trader accepts it, and returns whether they did.
 pub fn Boats.trade(edit self, offer: Offer) -> Bool {
   claim result == old (@allows(offer) and @traders[offer.to].values.accepts(offer.swap))
@@ -47,8 +63,7 @@ pub fn Boats.trade(edit self, offer: Offer) -> Bool {
   }
 
   claim is_reshuffle(old self, self)
-  claim every i in 0..@traders.size { i == offer.to or @traders[i] == (old @traders)[i] }
-  claim every i in 0..@traders.size { @traders[i].wealth() >= (old @traders)[i].wealth() }
+  claim if result { is_exchange(old self, self, offer.to) }
 
   if not @allows(offer) { return false }
   trader = @traders[offer.to]

@@ -2,6 +2,7 @@
 // Saved games and shared links rely on a number always giving the same market.
 import random { Rng }
 import ./boats { Offer, Trader }
+import ./dead_end { is_dead_end }
 import ./fruit { Basket, Fruit }
 import ./market { Market, starting_hold }
 import ./values { Swap, Value, Values, pineapple_value }
@@ -30,7 +31,8 @@ pub fn build(number: Number) -> Market {
   shape = Shape.all[(number - 1) / 2 % Shape.all.size]
   var rng = random.new(number)
   loop {
-    if draft(edit rng, shape) is some(market) and needs_reselling(market) { return market }
+    market = draft(edit rng, shape) else continue
+    if needs_reselling(market) and punishes_waste(market) { return market }
   }
 }
 
@@ -96,6 +98,15 @@ fn roll(edit rng: Rng, low: Int, high: Int) -> Int { low + rng.below(high - low 
 fn needs_reselling(market: Market) -> Bool {
   cost = market.list.kinds().sum(fruit => market.list.count(fruit) * lowest_price(market, fruit))
   cost > starting_hold.plus(spare).count(:pineapple) * pineapple_value
+}
+
+// It's dull too if bargains are so plentiful that paying eight pineapples for one piece does no
+// harm.
+fn punishes_waste(market: Market) -> Bool {
+  first = market.route[0]
+  lavish = Swap { give: Basket.of(:pineapple, 8), get: Basket.of(first.swap.get.kinds()[0], 1) }
+  var boats = market.opening
+  boats.trade(Offer { to: first.to, swap: lavish }) and is_dead_end(boats, market.list)
 }
 
 fn lowest_price(market: Market, fruit: Fruit) -> Int {
