@@ -1,6 +1,7 @@
 // A market that's small enough to work out by hand.
 import ./boats { Boats, Offer, Trader }
 import ./fruit { Basket, Count, Fruit }
+import ./market { Market }
 import ./values { Swap, Values }
 
 pub fn swap(given: Count, give: Fruit, gotten: Count, get: Fruit) -> Swap {
@@ -26,4 +27,11 @@ pub fn two_boats() -> Boats {
       },
     ],
   }
+}
+
+// The list is 5 pineapples and 10 coconuts.
+pub fn small_market() -> Market {
+  route: List<Offer> = [offer(0, 3, :pineapple, 6, :mango), offer(1, 5, :mango, 10, :coconut)]
+  list = Basket { counts: [5, 0, 10, 0, 0] }
+  Market.checked(two_boats().traders, list, route) else panic("the route doesn't fill the list")
 }

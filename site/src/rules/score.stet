@@ -1,0 +1,25 @@
+// Each offer moves the sun, and the time at which the list is filled decides the stars.
+import ./visit { Visit }
+
+pub type Stars = Int where 0 <= it <= 3
+
+// The number of offers that fit into the morning. It grows faster than the number of traders, since
+// there are more pairs of them to try.
+pub fn noon(visit: Visit) -> Int {
+  traders = visit.boats.traders.size
+  (traders + 1) * (traders + 2)
+}
+
+pub fn sunset(visit: Visit) -> Int { 2 * noon(visit) }
+
+// The stars for filling the list with this many offers today.
+pub fn stars_for(visit: Visit, offers: Int) -> Stars {
+  if visit.day > 1 or offers > sunset(visit) { return 1 }
+  if offers > noon(visit) { 2 } else { 3 }
+}
+
+pub fn stars_earned(visit: Visit) -> Stars {
+  claim (result > 0) == visit.boats.hold.covers(visit.market.list)
+
+  if visit.stage == :filled { stars_for(visit, visit.offers_today().size) } else { 0 }
+}

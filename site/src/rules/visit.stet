@@ -1,0 +1,119 @@
+// One player's dealings with one market, from arriving to going home.
+import json { Json }
+import ./boats { Boats, Offer, is_reshuffle }
+import ./chart { Answer, Chart, fits }
+import ./dead_end { is_dead_end }
+import ./market { Market }
+import ./values { Values }
+
+// A game is saved as its moves, so that whatever is in storage has to pass through the rules.
+pub type Move = offer(Offer) | give_up | next_day
+pub Move is Json
+
+pub type Stage = haggling | filled | stranded | gave_up
+
+pub data Entry { offer: Offer, is_yes: Bool, day: Int }
+
+// Why an offer can't be put to a trader at all.
+pub type Obstacle = day_is_over | nothing_given | nothing_asked | no_such_fruit | already_refused
+
+pub type Visit {
+  pub readonly market: Market,
+  pub readonly boats: Boats,
+  pub readonly log: List<Entry> = [],
+  pub readonly day: Int = 1,
+  pub readonly stage: Stage = :haggling,
+}
+  // Fruit is never created or lost, and nobody's values change.
+  claim is_reshuffle(@market.opening, @boats)
+  // Every answer came from the values that its trader began with.
+  claim every entry in @log {
+    0 <= entry.offer.to < @market.opening.traders.size
+      and entry.is_yes == @market.opening.traders[entry.offer.to].values.accepts(entry.offer.swap)
+  }
+  claim (@stage == :filled) == @boats.hold.covers(@market.list)
+
+pub fn Visit.new(take market: Market) -> Visit { Visit { boats: market.opening, market } }
+
+pub fn Visit.replay(take market: Market, moves: [Move]) -> Visit {
+  var visit = Visit(market)
+  for move in moves {
+    match move {
+      :offer(offer) => visit.make_offer(offer)
+      :give_up => visit.give_up()
+      :next_day => visit.begin_next_day()
+    }
+  }
+
+  visit
+}
+
+pub fn Visit.obstacle(self, offer: Offer) -> Obstacle? {
+  if @stage != :haggling { return :day_is_over }
+  if offer.swap.give.is_empty() { return :nothing_given }
+  if offer.swap.get.is_empty() { return :nothing_asked }
+  if not @boats.allows(offer) { return :no_such_fruit }
+  if @log.any(entry => entry.offer == offer and not entry.is_yes) { return :already_refused }
+  none
+}
+
+fn Visit.make_offer(edit self, offer: Offer) {
+  spec is_accepted =
+    old (@obstacle(offer) is none and @boats.traders[offer.to].values.accepts(offer.swap))
+
+  // A yes is binding, and anything else is free.
+  claim if is_accepted {
+    @boats.hold == (old @boats.hold).without(offer.swap.give).plus(offer.swap.get)
+  } else {
+    @boats == old @boats
+  }
+
+  claim if @stage == :stranded and old @stage != :stranded { is_dead_end(@boats, @market.list) }
+
+  if @obstacle(offer) is not none { return }
+  is_yes = @boats.trade(offer)
+  @log.push(Entry { offer, is_yes, day: @day })
+  if @boats.hold.covers(@market.list) {
+    @stage = :filled
+  } else if is_yes and is_dead_end(@boats, @market.list) {
+    @stage = :stranded
+  }
+}
+
+fn Visit.give_up(edit self) {
+  if @stage != :filled { @stage = :gave_up }
+}
+
+// A new day has the same traders and opening stock, so what the player has learned still holds.
+fn Visit.begin_next_day(edit self) {
+  if not @can_begin_next_day() { return }
+  @boats = @market.opening
+  @day += 1
+  @stage = :haggling
+}
+
+pub fn Visit.can_begin_next_day(self) -> Bool {
+  match @stage {
+    :haggling => @boats != @market.opening
+    :filled => false
+    :stranded | :gave_up => true
+  }
+}
+
+pub fn Visit.offers_today(self) -> List<Entry> { @log.filter(entry => entry.day == @day) }
+
+pub fn Visit.answers_from(self, trader: Int) -> List<Answer> {
+  entries = @log.filter(entry => entry.offer.to == trader)
+  entries.map(entry => Answer { swap: entry.offer.swap, is_yes: entry.is_yes })
+}
+
+// A trader's real values stay secret until the player has won or given up.
+pub fn Visit.revealed_values(self, trader: Int) -> Values? {
+  if @stage is :filled | :gave_up { @boats.traders[trader].values } else { none }
+}
+
+// However the game has gone, a trader's real values are still on their chart.
+pub proof fn chart_keeps_the_truth(visit: Visit, trader: Int) {
+  require 0 <= trader < visit.boats.traders.size
+  claim Chart(visit.answers_from(trader)).possible.has(visit.boats.traders[trader].values)
+}

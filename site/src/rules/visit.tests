@@ -1,0 +1,46 @@
+import ./helpers { offer, small_market }
+
+const stingy = Move.offer(offer(0, 1, :pineapple, 3, :mango))
+const buy = Move.offer(offer(0, 3, :pineapple, 6, :mango))
+const resell = Move.offer(offer(1, 5, :mango, 10, :coconut))
+const ruinous = Move.offer(offer(0, 9, :pineapple, 1, :mango))
+
+fn after(moves: [Move]) -> Visit { Visit.replay(small_market(), moves) }
+
+test "filling the list ends the visit for good" {
+  won = after([stingy, buy, resell])
+  expect won.stage == :filled
+  expect won.log.map(entry => entry.is_yes) == [false, true, true]
+  expect after([stingy, buy, resell, each(stingy, Move.give_up, Move.next_day)]) == won
+}
+
+test "a refused offer is only counted once" { expect after([stingy, stingy]).log.size == 1 }
+
+test "both baskets need some fruit that's really there" {
+  expect after([]).obstacle(offer(0, 0, :pineapple, 1, :mango)) == :nothing_given
+  expect after([]).obstacle(offer(0, 1, :pineapple, 0, :mango)) == :nothing_asked
+  expect after([]).obstacle(offer(0, 1, :pineapple, 1, :lime)) == :no_such_fruit
+}
+
+test "a new day restores the fruit and keeps the answers" {
+  expect after([stingy, ruinous]).stage == :stranded
+  visit = after([stingy, ruinous, :next_day])
+  expect visit.day == 2 and visit.stage == :haggling and visit.boats == small_market().opening
+  expect visit.offers_today().is_empty()
+  expect visit.answers_from(0).size == 2 and visit.answers_from(1).is_empty()
+}
+
+test "there's no new day while there's nothing to restore" {
+  expect after([stingy, :next_day]).day == 1
+}
+
+test "values are revealed by winning or giving up, and not by a dead end" {
+  expect after([buy]).revealed_values(1) is none
+  expect after([ruinous]).revealed_values(1) is none
+  expect after([ruinous, :give_up]).revealed_values(1)?.mango == 10
+  expect after([buy, resell]).revealed_values(0)?.mango == 3
+}
+
+test "any moves at all can be replayed, as damaged storage might have them" (moves: List<Move>) {
+  expect after(moves).log.size <= moves.size
+}
