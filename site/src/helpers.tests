@@ -1,0 +1,15 @@
+// Steps that the page tests share. Their answers were worked out by hand from market 1:
+//
+//   Mali has 2 coconuts and 13 limes, and values them at 12 and 5.
+//   Arun has 11 coconuts and 2 limes, and values them at 3 and 4.
+//   The list is 4 pineapples, 3 coconuts and 10 limes.
+import test_tabs { BrowserTab, css }
+
+// Reads the tag under a boat. The player's is 0.
+pub fn cargo(tab: BrowserTab, boat: Int) -> Text {
+  tab.name_of(css(".berth:nth-child({boat + 1}) .basket-line"))
+}
+
+pub fn pieces_drawn(tab: BrowserTab, boat: Int, fruit: Str) -> Int {
+  tab.count(css(".berth:nth-child({boat + 1}) .heap use[href='#shape-{fruit}']"))
+}

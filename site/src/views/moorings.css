@@ -1,0 +1,48 @@
+.moorings {
+  position: relative;
+  display: grid;
+  grid-template-columns: repeat(var(--berths), minmax(0, 1fr));
+  align-items: start;
+  width: min(100% - 2rem, var(--berths) * 19rem, 80rem);
+  margin: auto auto 0;
+  padding: 2.25rem 0 0.75rem;
+}
+
+.berth {
+  position: relative;
+  display: grid;
+  grid-template-columns: minmax(0, 15rem);
+  justify-content: center;
+  justify-items: center;
+  gap: 0.15rem;
+  padding: 0 0.4rem;
+  border-radius: 1rem;
+  background: none;
+}
+
+.tag {
+  display: flex;
+  flex-wrap: wrap;
+  justify-content: center;
+  align-items: center;
+  gap: 0 0.5em;
+  padding: 0.15rem 0.75rem;
+  border-radius: 1rem;
+  background: #06343bcc;
+  color: white;
+  font-size: 0.9rem;
+  transition: background 0.15s, color 0.15s;
+}
+
+button:hover .tag { background: #17707a }
+button[aria-pressed="true"] .tag { background: var(--paper); color: var(--ink); box-shadow: 0 0 0 3px var(--gold) }
+.yours b { color: var(--gold) }
+
+/* The traders face the player. */
+button > :global(svg) { scale: -1 1 }
+
+@media (width < 44rem) {
+  .moorings { display: flex; flex-wrap: wrap; justify-content: center; width: 100%; row-gap: 0.5rem }
+  .berth { width: 33.3%; padding: 0 0.2rem }
+  .tag { font-size: 0.75rem; padding-inline: 0.45rem }
+}
