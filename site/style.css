@@ -25,3 +25,18 @@ main { min-height: 100dvh; background: var(--river); color: var(--ink) }
 @media (prefers-reduced-motion: reduce) {
   *, ::before, ::after { animation: none !important; transition: none !important }
 }
+
+.panel {
+  display: flex;
+  flex-direction: column;
+  gap: 0.6rem;
+  min-width: 0;
+  padding: 0.9rem 1rem 1rem;
+  border-radius: 1rem;
+  background: var(--paper);
+  box-shadow: 0 6px 20px #03282d66;
+}
+
+.panel > header { display: flex; align-items: center; justify-content: space-between; gap: 0.5rem }
+h2 { margin: 0; font-size: 1.3rem; line-height: 1.75rem }
+h3 { margin: 0; color: var(--faded); font: 700 0.72rem var(--font-sans); letter-spacing: 0.07em; text-transform: uppercase }

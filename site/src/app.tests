@@ -1,5 +1,5 @@
-import test_tabs { open_tab }
-import ./helpers { cargo, pieces_drawn }
+import test_tabs { css, open_tab }
+import ./helpers { cargo, fill_baskets, offer, pieces_drawn }
 
 with test_tabs
 
@@ -10,4 +10,68 @@ test "the player arrives with ten pineapples, and each boat shows its own fruit"
   expect cargo(tab, 2) == "11 coconuts and 2 limes"
   expect pieces_drawn(tab, 0, "pineapple") == 10
   expect pieces_drawn(tab, 1, "coconut") == 2 and pieces_drawn(tab, 1, "lime") == 13
+}
+
+test "an accepted offer moves the fruit, and the list follows" {
+  tab = open_tab("/")
+  expect tab.texts(css(".shopping b")) == ["4 pineapples", "3 coconuts", "10 limes"]
+  expect tab.texts(css(".shopping small")) == ["6 spare", "need 3", "need 10"]
+
+  offer(tab, "Arun", "2 pineapples", "3 coconuts")
+  expect tab.texts(css("#reply")) == ["Arun took 2 pineapples for 3 coconuts."]
+  expect tab.texts(css(".berth:nth-child(3) .bubble")) == ["Yes. Done!"]
+  expect cargo(tab, 0) == "8 pineapples and 3 coconuts"
+  expect cargo(tab, 2) == "2 pineapples, 8 coconuts and 2 limes"
+  expect pieces_drawn(tab, 0, "coconut") == 3 and pieces_drawn(tab, 2, "coconut") == 8
+  expect tab.texts(css(".shopping small")) == ["4 spare", "got them", "need 10"]
+  expect tab.texts(css(".shopping .done b")) == ["4 pineapples", "3 coconuts"]
+}
+
+test "a refused offer costs no fruit, and stays in the baskets to be sweetened" {
+  tab = open_tab("/")
+  offer(tab, "Arun", "1 pineapple", "3 coconuts")
+  expect tab.texts(css("#reply")) == ["Arun refused 1 pineapple for 3 coconuts."]
+  expect tab.texts(css(".bubble")) == ["No chance."]
+  expect cargo(tab, 0) == "10 pineapples"
+  expect tab.is_disabled("Make the offer")
+
+  tab.click("Get fewer coconuts")
+  tab.click("Make the offer")
+  expect cargo(tab, 0) == "9 pineapples and 2 coconuts"
+}
+
+test "a basket can mix fruits" {
+  tab = open_tab("/")
+  fill_baskets(tab, "Arun", "1 pineapple", "2 coconuts")
+  tab.click("Give more pineapples")
+  tab.click("Get more limes")
+  tab.click("Make the offer")
+  expect cargo(tab, 0) == "8 pineapples, 2 coconuts and 1 lime"
+}
+
+test "a double click trades only once" {
+  tab = open_tab("/")
+  fill_baskets(tab, "Arun", "1 pineapple", "2 coconuts")
+  tab.double_click("Make the offer")
+  expect cargo(tab, 0) == "9 pineapples and 2 coconuts"
+}
+
+test "going to another boat keeps what's given, and needs a new request" {
+  tab = open_tab("/")
+  expect tab.is_visible("Pick some of your fruit to give.") and tab.is_disabled("Make the offer")
+  fill_baskets(tab, "Arun", "3 pineapples", "2 coconuts")
+  tab.click("Trade with Arun")
+  expect tab.texts(css(".tray output")) == ["3", "2", "0"]
+  tab.click("Trade with Mali")
+  expect tab.texts(css(".tray output")) == ["3", "0", "0"]
+  expect tab.is_visible("Now pick what you want from Mali.") and tab.is_disabled("Make the offer")
+}
+
+test "a fruit is in one basket at a time, and pressing its last piece puts it back" {
+  tab = open_tab("/")
+  offer(tab, "Arun", "1 pineapple", "2 coconuts")
+  fill_baskets(tab, "Arun", "2 coconuts", "3 coconuts")
+  expect tab.count(css(".give .picked")) == 0 and tab.count(css(".get .picked")) == 3
+  tab.click("Get 3 coconuts")
+  expect tab.count(css(".picked")) == 0
 }

@@ -13,3 +13,15 @@ pub fn cargo(tab: BrowserTab, boat: Int) -> Text {
 pub fn pieces_drawn(tab: BrowserTab, boat: Int, fruit: Str) -> Int {
   tab.count(css(".berth:nth-child({boat + 1}) .heap use[href='#shape-{fruit}']"))
 }
+
+pub fn fill_baskets(tab: BrowserTab, trader: Str, give: Str, get: Str) {
+  tab.click("Trade with {trader}")
+  if tab.is_enabled("Empty the baskets") { tab.click("Empty the baskets") }
+  tab.click("Give {give}")
+  tab.click("Get {get}")
+}
+
+pub fn offer(tab: BrowserTab, trader: Str, give: Str, get: Str) {
+  fill_baskets(tab, trader, give, get)
+  tab.click("Make the offer")
+}

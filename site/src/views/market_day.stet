@@ -1,20 +1,56 @@
 // The whole screen for one market.
 import ../art/riverbank { Riverbank }
 import ../cast
+import ../rules/boats { Offer }
 import ../rules/builder { Number }
-import ../rules/visit { Visit }
+import ../rules/draft
+import ../rules/fruit { Basket }
+import ../rules/values { Swap }
+import ../rules/visit { Move, Visit }
 import ./moorings { Moorings }
+import ./offer_panel { OfferPanel }
+import ./shopping_list { ShoppingList }
 
 pub view MarketDay(number: Number) {
   var chosen = 0
+  var picked = Swap {}
+  var moves: List<Move> = []
 
   live market = builder.build(number)
-  live visit = Visit(@market)
+  live visit = Visit.replay(@market, @moves)
   live people = List.filled_by(@market.opening.traders.size, boat => cast.person(number, boat))
+  live offer = Offer {
+    to: @chosen,
+    swap: draft.within(@picked, @visit.boats.hold, @visit.boats.traders[@chosen].stock),
+  }
+
+  // The player's basket comes along to the next boat, but the trader's stays behind.
+  fn row_to(trader: Int) {
+    if trader != @chosen { @picked.get = Basket {} }
+    @chosen = trader
+  }
+
+  // A refused offer stays in the baskets, to be sweetened.
+  fn make_offer() {
+    @moves.push(:offer(@offer))
+    if @visit.log.last()?.is_yes == true { @picked = Swap {} }
+  }
 
   <div class="scene">
     <Riverbank/>
     <header><h1>"What's a Pineapple Worth?"</h1></header>
-    <Moorings visit={@visit} people={@people} chosen={@chosen} on.choose={@chosen = value}/>
+    <Moorings visit={@visit} people={@people} chosen={@chosen} on.choose={row_to(value)}/>
+  </div>
+  <div class="deck">
+    <section class="panel" aria-label="Your errand">
+      <ShoppingList list={@market.list} hold={@visit.boats.hold}/>
+    </section>
+    <OfferPanel
+      visit={@visit}
+      person={@people[@chosen]}
+      offer={@offer}
+      on.pick={@picked = value}
+      on.offer={make_offer()}
+    />
   </div>
 }

@@ -46,3 +46,34 @@ button > :global(svg) { scale: -1 1 }
   .berth { width: 33.3%; padding: 0 0.2rem }
   .tag { font-size: 0.75rem; padding-inline: 0.45rem }
 }
+
+.bubble {
+  position: absolute;
+  top: -1.4rem;
+  right: max(0.25rem, 50% - 6.5rem);
+  padding: 0.25rem 0.75rem;
+  border-radius: 1rem;
+  background: var(--no);
+  color: white;
+  font-weight: 700;
+  white-space: nowrap;
+  transform-origin: 70% 120%;
+  animation: pop 0.35s cubic-bezier(0.3, 1.8, 0.6, 1);
+}
+
+.bubble.yes { background: var(--yes) }
+
+.bubble::after {
+  content: "";
+  position: absolute;
+  top: calc(100% - 1px);
+  right: 2rem;
+  width: 0.8rem;
+  height: 0.5rem;
+  background: inherit;
+  clip-path: polygon(0 0, 100% 0, 50% 100%);
+}
+
+@keyframes pop {
+  from { scale: 0.3; opacity: 0 }
+}
