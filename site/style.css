@@ -14,6 +14,7 @@
   --gold: #fbbf2d;
   --yes: #14795a;
   --no: #bd4326;
+  --open-bar: #7fb3c4;
   --yes-bar: #1b8a68;
   --no-bar: #f3a183;
 }

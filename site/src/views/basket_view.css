@@ -7,3 +7,4 @@
 }
 
 .basket-line > span { display: inline-flex; align-items: center; gap: 0.1em }
+.swap-line { display: inline-flex; align-items: center; gap: 0.35em }

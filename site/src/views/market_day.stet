@@ -3,10 +3,12 @@ import ../art/riverbank { Riverbank }
 import ../cast
 import ../rules/boats { Offer }
 import ../rules/builder { Number }
+import ../rules/chart { Chart }
 import ../rules/draft
 import ../rules/fruit { Basket }
 import ../rules/values { Swap }
 import ../rules/visit { Move, Visit }
+import ./chart_panel { ChartPanel }
 import ./moorings { Moorings }
 import ./offer_panel { OfferPanel }
 import ./shopping_list { ShoppingList }
@@ -19,10 +21,14 @@ pub view MarketDay(number: Number) {
   live market = builder.build(number)
   live visit = Visit.replay(@market, @moves)
   live people = List.filled_by(@market.opening.traders.size, boat => cast.person(number, boat))
+  live charts = List.filled_by(@people.size, trader => Chart(@visit.answers_from(trader)))
   live offer = Offer {
     to: @chosen,
     swap: draft.within(@picked, @visit.boats.hold, @visit.boats.traders[@chosen].stock),
   }
+
+  // The chart only looks ahead once there's fruit in both baskets.
+  live weighed: Swap? = if @visit.obstacle(@offer) is none { @offer.swap } else { none }
 
   // The player's basket comes along to the next boat, but the trader's stays behind.
   fn row_to(trader: Int) {
@@ -48,9 +54,17 @@ pub view MarketDay(number: Number) {
     <OfferPanel
       visit={@visit}
       person={@people[@chosen]}
+      chart={@charts[@chosen]}
       offer={@offer}
       on.pick={@picked = value}
       on.offer={make_offer()}
+    />
+    <ChartPanel
+      visit={@visit}
+      people={@people}
+      charts={@charts}
+      chosen={@chosen}
+      weighed={@weighed}
     />
   </div>
 }

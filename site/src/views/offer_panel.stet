@@ -1,11 +1,20 @@
 // Where the player fills two baskets and makes an offer.
 import ../cast { Person }
 import ../rules/boats { Offer }
+import ../rules/chart { Chart }
+import ../rules/reading { Forecast }
 import ../rules/values { Swap }
 import ../rules/visit { Obstacle, Visit }
 import ./tray { Tray }
 
-pub view OfferPanel(visit: Visit, person: Person, offer: Offer, on.pick: Swap, on.offer) {
+pub view OfferPanel(
+  visit: Visit,
+  person: Person,
+  chart: Chart,
+  offer: Offer,
+  on.pick: Swap,
+  on.offer,
+) {
   live obstacle = visit.obstacle(offer)
 
   <section class="panel offer" aria-label="Your offer">
@@ -26,7 +35,11 @@ pub view OfferPanel(visit: Visit, person: Person, offer: Offer, on.pick: Swap, o
     </div>
     <footer>
       <p class="outlook">
-        if @obstacle is some(obstacle) { {advice(obstacle, person)} } else { "A yes is binding." }
+        if @obstacle is some(obstacle) {
+          {advice(obstacle, person)}
+        } else {
+          <Outlook forecast={reading.forecast(chart, offer.swap)}/>
+        }
       </p>
       <button
         class="primary"
@@ -37,6 +50,20 @@ pub view OfferPanel(visit: Visit, person: Person, offer: Offer, on.pick: Swap, o
       </button>
     </footer>
   </section>
+}
+
+view Outlook(forecast: Forecast) {
+  match forecast {
+    :sure_yes => {
+      <b class="yes">"A sure yes."</b> " You'll learn nothing new."
+    }
+    :sure_no => {
+      <b class="no">"A sure no."</b> " The chart already rules it out."
+    }
+    :open(percent) => {
+      <b>"{percent}% of the chart says yes,"</b> " and a yes is binding."
+    }
+  }
 }
 
 fn advice(obstacle: Obstacle, person: Person) -> Text {

@@ -1,0 +1,9 @@
+svg { display: block; width: 100%; max-width: 30rem; margin-inline: auto }
+text { fill: var(--faded); font-size: 12px; font-weight: 600; text-anchor: middle }
+
+.yardstick { fill: #fbbf2d33 }
+.baseline { stroke: var(--line) }
+.cross { stroke: #a2957a; stroke-width: 1.6; stroke-linecap: round }
+.open { fill: var(--open-bar) }
+.yes { fill: var(--yes-bar) }
+.no { fill: var(--no-bar) }
