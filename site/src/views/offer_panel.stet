@@ -5,6 +5,7 @@ import ../rules/chart { Chart }
 import ../rules/reading { Forecast }
 import ../rules/values { Swap }
 import ../rules/visit { Obstacle, Visit }
+import ./scales { Scales }
 import ./tray { Tray }
 
 pub view OfferPanel(
@@ -33,6 +34,7 @@ pub view OfferPanel(
         on.pick={on.pick(value)}
       />
     </div>
+    <Scales chart={chart} swap={offer.swap} person={person}/>
     <footer>
       <p class="outlook">
         if @obstacle is some(obstacle) {

@@ -1,0 +1,28 @@
+@property --tilt { syntax: "<angle>"; inherits: true; initial-value: 0deg }
+
+.scales { width: 100%; max-width: 30rem; margin: auto auto 0; transition: --tilt 0.5s }
+.lean-left { --tilt: -5deg }
+.lean-right { --tilt: 5deg }
+.lean-unsure { animation: waver 3s linear infinite }
+
+/* The pans turn back by as much as the beam turns, so they hang straight. */
+.beam { rotate: var(--tilt) }
+.pan { rotate: calc(-1 * var(--tilt)) }
+
+.stand { fill: #a8703f }
+.pole { fill: none; stroke: #7a4423; stroke-width: 6; stroke-linecap: round }
+.pivot { fill: var(--gold); stroke: #7a4423; stroke-width: 2.5 }
+.cords { fill: none; stroke: #bfa676; stroke-width: 1.5 }
+.wicker { fill: #e2b56b; stroke: #a87832; stroke-width: 2; stroke-linejoin: round }
+.weave { stroke: #b98a42; stroke-width: 3; stroke-dasharray: 8 6 }
+text { fill: var(--faded); font-size: 14px; text-anchor: middle }
+tspan { fill: var(--ink); font-weight: 700 }
+
+@keyframes waver {
+  20%, 30% { --tilt: 2deg }
+  70%, 80% { --tilt: -2deg }
+}
+
+@media (width < 44rem) {
+  text { font-size: 17px }
+}
