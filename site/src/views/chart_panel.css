@@ -1,3 +1,5 @@
+.sheet-of-values { display: grid; gap: 0.6rem; padding: 0 }
+
 .legend { display: flex; flex-wrap: wrap; justify-content: center; gap: 0 1rem; margin: 0; color: var(--faded); font-size: 0.8rem }
 i { display: inline-block; width: 0.75em; height: 0.75em; margin-right: 0.35em; border-radius: 2px; background: var(--open-bar) }
 i.yes { background: var(--yes-bar) }

@@ -1,10 +1,14 @@
 // What the player has learned, and the answers that it came from.
+import widgets/tabs
 import ../cast { Person }
 import ../rules/chart { Answer, Chart }
 import ../rules/values { Swap }
 import ../rules/visit { Visit }
 import ./basket_view { SwapLine }
+import ./comparison { Comparison }
 import ./value_chart { ValueChart }
+
+type Scope = one_trader | everyone
 
 pub view ChartPanel(
   visit: Visit,
@@ -13,13 +17,35 @@ pub view ChartPanel(
   chosen: Int,
   weighed: Swap?,
 ) {
+  var scope = Scope.one_trader
+
   live fruits = visit.market.fruits().filter(fruit => fruit != :pineapple)
 
   <section class="panel chart" aria-label="Chart">
-    <h2>"Worth to {people[chosen].title}"</h2>
-    <ValueChart chart={charts[chosen]} fruits={@fruits} weighed={weighed}/>
-    <Legend is_weighing={weighed is not none}/>
-    <Answers person={people[chosen]} answers={visit.answers_from(chosen)}/>
+    <header>
+      <h2>"Value chart"</h2>
+      <tabs.Tabs
+        id="scope"
+        aria-label="Whose values"
+        items={Scope.all}
+        selected={@scope}
+        on.select={@scope = value}
+      >
+        view label(tab) {
+          if tab == :everyone { "Everyone" } else { {people[chosen].title} }
+        }
+      </tabs.Tabs>
+    </header>
+    <tabs.Panel id="scope" class="sheet-of-values">
+      if @scope == :everyone {
+        <Comparison charts={charts} people={people} fruits={@fruits}/>
+        <p class="legend">"Buy a fruit where it's low, and sell it where it's high."</p>
+      } else {
+        <ValueChart chart={charts[chosen]} fruits={@fruits} weighed={weighed}/>
+        <Legend is_weighing={weighed is not none}/>
+        <Answers person={people[chosen]} answers={visit.answers_from(chosen)}/>
+      }
+    </tabs.Panel>
   </section>
 }
 

@@ -59,3 +59,17 @@ test "a bar is taller where more of the other values fit" {
   expect height(tab, ".coconut [data-value='12'] .open") == 50.0
   expect height(tab, ".coconut [data-value='6'] .open") == 25.0
 }
+
+test "the comparison has each trader's range for each fruit" {
+  tab = open_tab("/")
+  offer(tab, "Arun", "1 pineapple", "2 coconuts")
+  offer(tab, "Mali", "1 pineapple", "1 coconut")
+  tab.click("Everyone")
+  expect tab.name_of(css(".coconut .arun")) == "coconut to Arun: 1–3"
+  expect tab.name_of(css(".coconut .mali")) == "coconut to Mali: 7–12"
+  expect tab.name_of(css(".lime .mali")) == "lime to Mali: 1–12"
+
+  // The columns for 7 and 12 are centered on 218 and 348.
+  expect tab.attribute(css(".coconut .mali rect"), "x") == "208"
+  expect tab.attribute(css(".coconut .mali rect"), "width") == "150"
+}

@@ -4,7 +4,7 @@ import ../rules/fruit { Fruit }
 import ../rules/reading
 import ../rules/values { Swap, pineapple_value }
 
-const axis_height = 40
+pub const axis_height = 40
 const rows_height = 168
 const tallest_row = 60
 
