@@ -1,10 +1,10 @@
 svg {
   position: absolute;
-  inset: 0;
   width: 100%;
-  height: 100%;
-  background: linear-gradient(#8fd0ea, #fdf0cf 50%);
-  mask-image: linear-gradient(black 82%, transparent);
+  height: 20.5rem;
+  mask-image: linear-gradient(black 78%, transparent);
+  filter: var(--daylight);
+  transition: filter 2s;
 }
 
 .ripples {

@@ -11,14 +11,14 @@ const palms: List<(Int, F64)> = [
 ]
 
 pub view Riverbank() {
-  <svg viewBox="0 0 1600 420" preserveAspectRatio="xMidYMid slice" aria-hidden="true">
+  <svg viewBox="-1600 -10 4800 410" preserveAspectRatio="xMidYMid slice" aria-hidden="true">
     <linearGradient id="water" x2="0" y2="1">
       <stop offset="0" stop-color="#6cc9b8"/>
       <stop offset="0.6" stop-color="#1f8a8a"/>
       <stop offset="1" stop-color="#0d4f57"/>
     </linearGradient>
-    <g class="land">
-      <path d="M0 150Q130 95 280 135T560 128 900 132 1240 120 1600 140V192H0Z" fill="#8fc4a4"/>
+    <g id="land">
+      <path d="M0 150Q130 95 280 135T560 128 900 132 1240 120 1600 150V192H0Z" fill="#8fc4a4"/>
       <path
         d="M0 165q40-32 90-8 50-28 110 0 60-30 130 0 70-26 140 0 60-30 120 0 50-24 120 0 60-28 130 0 70-24 140 0 60-30 120 0 60-26 130 0 60-30 130 0 60-26 120 0 60-28 120 0V192H0Z"
         fill="#4a9c6b"
@@ -29,6 +29,9 @@ pub view Riverbank() {
       for i, house in houses key i { <StiltHouse x={house.0} roof={house.1}/> }
       <path class="ripples" d="M0 216H1600M-70 250H1600M-160 296H1600"/>
     </g>
+    // A wide window sees the bank repeat, so that the horizon never moves.
+    <use href="#land" x="-1599"/>
+    <use href="#land" x="1599"/>
   </svg>
 }
 

@@ -2,6 +2,7 @@
 import ./visit { Visit }
 
 pub type Stars = Int where 0 <= it <= 3
+pub type Hour = dawn | morning | afternoon | dusk | night
 
 // The number of offers that fit into the morning. It grows faster than the number of traders, since
 // there are more pairs of them to try.
@@ -11,6 +12,16 @@ pub fn noon(visit: Visit) -> Int {
 }
 
 pub fn sunset(visit: Visit) -> Int { 2 * noon(visit) }
+
+pub fn daylight_used(visit: Visit) -> F64 { F64(visit.offers_today().size) / F64(sunset(visit)) }
+
+pub fn hour(visit: Visit) -> Hour {
+  used = daylight_used(visit)
+  if used < 0.1 { return :dawn }
+  if used <= 0.5 { return :morning }
+  if used < 0.8 { return :afternoon }
+  if used <= 1.0 { :dusk } else { :night }
+}
 
 // The stars for filling the list with this many offers today.
 pub fn stars_for(visit: Visit, offers: Int) -> Stars {

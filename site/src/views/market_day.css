@@ -2,9 +2,15 @@
   position: relative;
   display: flex;
   flex-direction: column;
-  min-height: clamp(18.5rem, 38vh, 24rem);
+  min-height: 20rem;
   overflow: clip;
 }
+
+.dawn { --sky-high: #a9d4ee; --sky-low: #ffe2bd }
+.morning { --sky-high: #7cc8f0; --sky-low: #e2f6f4 }
+.afternoon { --sky-high: #93c4e4; --sky-low: #ffe9a8; --daylight: sepia(0.18) }
+.dusk { --sky-high: #d79bb8; --sky-low: #ffa860; --daylight: sepia(0.35) brightness(0.82) }
+.night { --sky-high: #111c45; --sky-low: #3a4484; --daylight: sepia(0) brightness(0.48); color: var(--paper) }
 
 header {
   position: relative;

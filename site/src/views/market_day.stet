@@ -1,14 +1,17 @@
 // The whole screen for one market.
 import ../art/riverbank { Riverbank }
+import ../art/sky { Sky }
 import ../cast
 import ../rules/boats { Offer }
 import ../rules/builder { Number }
 import ../rules/chart { Chart }
 import ../rules/draft
 import ../rules/fruit { Basket }
+import ../rules/score
 import ../rules/values { Swap }
 import ../rules/visit { Move, Visit }
 import ./chart_panel { ChartPanel }
+import ./day_clock { DayClock }
 import ./moorings { Moorings }
 import ./offer_panel { OfferPanel }
 import ./shopping_list { ShoppingList }
@@ -42,7 +45,8 @@ pub view MarketDay(number: Number) {
     if @visit.log.last()?.is_yes == true { @picked = Swap {} }
   }
 
-  <div class="scene">
+  <div class="scene {score.hour(@visit).name}">
+    <Sky daylight_used={score.daylight_used(@visit)}/>
     <Riverbank/>
     <header><h1>"What's a Pineapple Worth?"</h1></header>
     <Moorings visit={@visit} people={@people} chosen={@chosen} on.choose={row_to(value)}/>
@@ -50,6 +54,7 @@ pub view MarketDay(number: Number) {
   <div class="deck">
     <section class="panel" aria-label="Your errand">
       <ShoppingList list={@market.list} hold={@visit.boats.hold}/>
+      <DayClock visit={@visit}/>
     </section>
     <OfferPanel
       visit={@visit}
