@@ -1,3 +1,4 @@
+import widgets/dialog
 import ./art/fruit_art { FruitShapes }
 import ./views/market_day { MarketDay }
 
@@ -5,5 +6,6 @@ view Page() {
   <main class="light">
     <FruitShapes/>
     <MarketDay number={1}/>
+    <dialog.ConfirmDialog/>
   </main>
 }

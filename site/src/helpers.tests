@@ -25,3 +25,8 @@ pub fn offer(tab: BrowserTab, trader: Str, give: Str, get: Str) {
   fill_baskets(tab, trader, give, get)
   tab.click("Make the offer")
 }
+
+pub fn win(tab: BrowserTab) {
+  offer(tab, "Arun", "4 pineapples", "8 coconuts")
+  offer(tab, "Mali", "5 coconuts", "10 limes")
+}

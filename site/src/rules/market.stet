@@ -41,3 +41,6 @@ pub fn Market.fruits(self) -> List<Fruit> {
   for trader in @opening.traders { all = all.plus(trader.stock) }
   all.kinds()
 }
+
+// The fruits whose values have to be found out, which is all but the yardstick.
+pub fn Market.unknown_fruits(self) -> List<Fruit> { @fruits().filter(fruit => fruit != :pineapple) }

@@ -34,3 +34,11 @@ pub fn stars_earned(visit: Visit) -> Stars {
 
   if visit.stage == :filled { stars_for(visit, visit.offers_today().size) } else { 0 }
 }
+
+// Adds up what the traders have gained today, each by their own values.
+pub fn overpaid(visit: Visit) -> Int {
+  visit.offers_today().filter(entry => entry.is_yes).sum(entry => {
+    values = visit.boats.traders[entry.offer.to].values
+    values.worth(entry.offer.swap.give) - values.worth(entry.offer.swap.get)
+  })
+}

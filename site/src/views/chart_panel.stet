@@ -19,7 +19,8 @@ pub view ChartPanel(
 ) {
   var scope = Scope.one_trader
 
-  live fruits = visit.market.fruits().filter(fruit => fruit != :pineapple)
+  live fruits = visit.market.unknown_fruits()
+  live truth = visit.revealed_values(chosen)
 
   <section class="panel chart" aria-label="Chart">
     <header>
@@ -41,15 +42,15 @@ pub view ChartPanel(
         <Comparison charts={charts} people={people} fruits={@fruits}/>
         <p class="legend">"Buy a fruit where it's low, and sell it where it's high."</p>
       } else {
-        <ValueChart chart={charts[chosen]} fruits={@fruits} weighed={weighed}/>
-        <Legend is_weighing={weighed is not none}/>
+        <ValueChart chart={charts[chosen]} fruits={@fruits} weighed={weighed} truth={@truth}/>
+        <Legend is_weighing={weighed is not none} is_revealed={@truth is not none}/>
         <Answers person={people[chosen]} answers={visit.answers_from(chosen)}/>
       }
     </tabs.Panel>
   </section>
 }
 
-view Legend(is_weighing: Bool) {
+view Legend(is_weighing: Bool, is_revealed: Bool) {
   <p class="legend">
     if is_weighing {
       <span><i class="yes"></i>"would say yes"</span>
@@ -58,6 +59,7 @@ view Legend(is_weighing: Bool) {
       <span><i></i>"still possible"</span>
     }
     <span>"× ruled out"</span>
+    if is_revealed { <span><i class="truth"></i>"real value"</span> }
   </p>
 }
 

@@ -11,10 +11,10 @@ import ../rules/score
 import ../rules/values { Swap }
 import ../rules/visit { Move, Visit }
 import ./chart_panel { ChartPanel }
-import ./day_clock { DayClock }
+import ./ending { Ending }
+import ./errand_panel { ErrandPanel }
 import ./moorings { Moorings }
 import ./offer_panel { OfferPanel }
-import ./shopping_list { ShoppingList }
 
 pub view MarketDay(number: Number) {
   var chosen = 0
@@ -45,6 +45,11 @@ pub view MarketDay(number: Number) {
     if @visit.log.last()?.is_yes == true { @picked = Swap {} }
   }
 
+  fn leave(move: Move) {
+    @moves.push(move)
+    @picked = Swap {}
+  }
+
   <div class="scene {score.hour(@visit).name}">
     <Sky daylight_used={score.daylight_used(@visit)}/>
     <Riverbank/>
@@ -52,18 +57,19 @@ pub view MarketDay(number: Number) {
     <Moorings visit={@visit} people={@people} chosen={@chosen} on.choose={row_to(value)}/>
   </div>
   <div class="deck">
-    <section class="panel" aria-label="Your errand">
-      <ShoppingList list={@market.list} hold={@visit.boats.hold}/>
-      <DayClock visit={@visit}/>
-    </section>
-    <OfferPanel
-      visit={@visit}
-      person={@people[@chosen]}
-      chart={@charts[@chosen]}
-      offer={@offer}
-      on.pick={@picked = value}
-      on.offer={make_offer()}
-    />
+    <ErrandPanel visit={@visit} on.move={leave(value)}/>
+    if @visit.stage == :haggling {
+      <OfferPanel
+        visit={@visit}
+        person={@people[@chosen]}
+        chart={@charts[@chosen]}
+        offer={@offer}
+        on.pick={@picked = value}
+        on.offer={make_offer()}
+      />
+    } else {
+      <Ending visit={@visit} people={@people} on.move={leave(value)}/>
+    }
     <ChartPanel
       visit={@visit}
       people={@people}

@@ -7,3 +7,4 @@ text { fill: var(--faded); font-size: 12px; font-weight: 600; text-anchor: middl
 .open { fill: var(--open-bar) }
 .yes { fill: var(--yes-bar) }
 .no { fill: var(--no-bar) }
+.truth { fill: var(--gold); stroke: var(--ink); stroke-width: 2 }

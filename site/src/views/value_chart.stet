@@ -2,7 +2,7 @@
 import ../rules/chart { Answer, Chart, scale }
 import ../rules/fruit { Fruit }
 import ../rules/reading
-import ../rules/values { Swap, pineapple_value }
+import ../rules/values { Swap, Values, pineapple_value }
 
 pub const axis_height = 40
 const rows_height = 168
@@ -12,7 +12,7 @@ const tallest_row = 60
 pub fn column_x(value: Int) -> Int { 36 + 26 * value }
 
 // If a swap is being weighed, each bar is split by how the trader would answer it.
-pub view ValueChart(chart: Chart, fruits: List<Fruit>, weighed: Swap?) {
+pub view ValueChart(chart: Chart, fruits: List<Fruit>, weighed: Swap?, truth: Values?) {
   live row_height = min(tallest_row, rows_height / fruits.size)
   live height = axis_height + @row_height * fruits.size
   live willing = weighed.map(swap => chart.after(Answer { swap, is_yes: true }))
@@ -22,6 +22,16 @@ pub view ValueChart(chart: Chart, fruits: List<Fruit>, weighed: Swap?) {
     for i, fruit in fruits key i {
       <g transform="translate(0 {axis_height + (i + 1) * @row_height - 2})">
         <Row fruit={fruit} chart={chart} willing={@willing} height={@row_height - 10}/>
+        if truth is some(values) {
+          <circle
+            class="truth {fruit.name}"
+            role="img"
+            aria-label="really {values.of(fruit)}"
+            cx={column_x(values.of(fruit))}
+            cy="-9"
+            r="6"
+          />
+        }
       </g>
     }
   </svg>

@@ -1,0 +1,52 @@
+// Takes the place of the baskets once the day's trading is over.
+import ../cast { Person }
+import ../rules/score
+import ../rules/values { pineapple_value }
+import ../rules/visit { Move, Stage, Visit }
+import ./answer_key { AnswerKey }
+import ./day_clock { StarRow }
+import ./fraction { Fraction }
+
+pub view Ending(visit: Visit, people: List<Person>, on.move: Move) {
+  <section class="panel ending" aria-label="End of the day">
+    if visit.stage == :filled {
+      <div class="prize"><StarRow stars={score.stars_earned(visit)}/></div>
+    }
+    <h2 key={visit.stage} tabindex="-1" autofocus>{headline(visit.stage)}</h2>
+    <p class="summary">
+      match visit.stage {
+        :filled => <Reckoning offers={visit.offers_today().size} overpaid={score.overpaid(visit)}/>
+        :stranded => "You've given away so much that no swaps can fill the list now. {tomorrow}"
+        else => "{tomorrow}"
+      }
+    </p>
+    if visit.stage != :stranded { <AnswerKey visit={visit} people={people}/> }
+    <footer>
+      if visit.stage == :stranded {
+        <button on.click={on.move(:give_up)}>"Show the answer"</button>
+      }
+      if visit.stage != :filled {
+        <button class="primary" on.click={on.move(:next_day)}>"Come back tomorrow"</button>
+      }
+    </footer>
+  </section>
+}
+
+table headline(stage: Stage) -> Str {
+  :filled   => "The list is full!"
+  :stranded => "That was too generous"
+  else      => "The traders tell all"
+}
+
+pub const tomorrow =
+  "Tomorrow you get ten new pineapples and keep your chart, but can only earn one star."
+
+view Reckoning(offers: Int, overpaid: Int) {
+  "It took you {offers.with_noun("offer", "offers")}, and "
+  if overpaid == 0 {
+    "you never overpaid."
+  } else {
+    "you overpaid by " <Fraction top={overpaid} bottom={pineapple_value}/>
+    if overpaid > pineapple_value { " pineapples in all." } else { " pineapple in all." }
+  }
+}

@@ -1,0 +1,63 @@
+import test_tabs { css, open_tab }
+import ../helpers { cargo, offer, win }
+
+with test_tabs
+
+test "filling the list earns stars and reveals the values" {
+  tab = open_tab("/")
+  expect tab.count(css(".truth")) == 0
+  win(tab)
+  expect tab.is_focused(css("h2", text: "The list is full!"))
+  expect tab.texts(css(".summary"))
+    == ["It took you 2 offers, and you overpaid by 1 2/3 pineapples in all."]
+  expect tab.name_of(css(".prize .stars")) == "3 of 3 stars"
+  expect tab.texts(css(".rates b")) == ["To Mali", "To Arun"]
+  expect tab.texts(css(".rates strong")) == ["1/2", "1 1/5", "2", "1 1/2"]
+
+  // Mali's coconut is 12, whose column is centered on 348.
+  expect tab.attribute(css(".truth.coconut"), "cx") == "348"
+  expect tab.name_of(css(".truth.lime")) == "really 5"
+}
+
+test "a ruinous offer ends the day, and tomorrow keeps the chart but earns one star" {
+  tab = open_tab("/")
+  offer(tab, "Arun", "1 pineapple", "3 coconuts")
+  offer(tab, "Arun", "9 pineapples", "1 coconut")
+  expect tab.is_visible("That was too generous") and tab.count(css(".truth, .route")) == 0
+
+  tab.click("Come back tomorrow")
+  expect cargo(tab, 0) == "10 pineapples" and cargo(tab, 2) == "11 coconuts and 2 limes"
+  expect tab.name_of(css(".chart-row.coconut")) == "coconut: 3–12"
+  expect tab.texts(css(".clock h3")) == ["Day 2 · 0 offers"]
+  win(tab)
+  expect tab.texts(css(".summary"))
+    == ["It took you 2 offers, and you overpaid by 1 2/3 pineapples in all."]
+  expect tab.name_of(css(".prize .stars")) == "1 of 3 stars"
+}
+
+test "giving up asks first, and then shows the route" {
+  tab = open_tab("/")
+  tab.click("Give up")
+  tab.click("Keep trading")
+  expect tab.count(css(".route")) == 0
+
+  tab.click("Give up")
+  tab.click("Show the answer")
+  expect tab.texts(css(".route b")) == ["1. Arun", "2. Mali"]
+  expect tab.name_of(css(".route li:first-child .basket-line:first-child")) == "4 pineapples"
+  expect tab.name_of(css(".route li:last-child .basket-line:last-child")) == "10 limes"
+}
+
+test "starting over needs a trade to take back, and empties the baskets" {
+  tab = open_tab("/")
+  expect tab.is_disabled("Start over")
+  offer(tab, "Arun", "1 pineapple", "1 coconut")
+  tab.click("Give 2 pineapples")
+  tab.click("Start over")
+  tab.press("escape")
+  expect cargo(tab, 0) == "9 pineapples and 1 coconut"
+
+  tab.click("Start over")
+  tab.click("Come back tomorrow")
+  expect cargo(tab, 0) == "10 pineapples" and tab.count(css(".picked")) == 0
+}

@@ -1,0 +1,38 @@
+// The shopping list, the time of day, and the ways to stop.
+import widgets/dialog
+import ../rules/visit { Move, Visit }
+import ./day_clock { DayClock }
+import ./ending { tomorrow }
+import ./shopping_list { ShoppingList }
+
+pub view ErrandPanel(visit: Visit, on.move: Move) {
+  action ask_first(question: Text, accept: Text, move: Move) {
+    skip if running
+
+    if await dialog.confirm(question, detail: tomorrow, accept: accept, decline: "Keep trading") {
+      await on.move(move)
+    }
+  }
+
+  <section class="panel" aria-label="Your errand">
+    <ShoppingList list={visit.market.list} hold={visit.boats.hold}/>
+    <DayClock visit={visit}/>
+    if visit.stage == :haggling {
+      <footer>
+        <button
+          class="small"
+          disabled={not visit.can_begin_next_day()}
+          on.click={ask_first("Start over tomorrow?", "Come back tomorrow", :next_day)}
+        >
+          "Start over"
+        </button>
+        <button
+          class="small"
+          on.click={ask_first("End the day and see the answer?", "Show the answer", :give_up)}
+        >
+          "Give up"
+        </button>
+      </footer>
+    }
+  </section>
+}
