@@ -1,11 +1,18 @@
+import site
 import widgets/dialog
 import ./art/fruit_art { FruitShapes }
+import ./progress
 import ./views/market_day { MarketDay }
+
+const config = site.Config { base: "./" }
+
+// A market's stars and chart are only wiped after the player has agreed to that.
+claim before progress.forget(_) { dialog.confirm returned true }
 
 view Page() {
   <main class="light">
     <FruitShapes/>
-    <MarketDay number={1}/>
+    <MarketDay key={progress.number} number={progress.number}/>
     <dialog.ConfirmDialog/>
   </main>
 }

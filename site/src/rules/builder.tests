@@ -32,3 +32,17 @@ test "the first twelve markets grow" {
   expect markets.map(market => market.opening.traders.size) == [2, 2, 3, 3, 3, 3, 4, 4, 4, 4, 5, 5]
   expect markets.map(market => market.fruits().size) == [3, 3, 3, 3, 4, 4, 4, 4, 5, 5, 5, 5]
 }
+
+// A saved game is a list of moves, which would mean something else in a different market.
+test "the markets haven't changed" {
+  var fingerprint = 0
+  for number in 1..=last_number by 7 {
+    market = build(number)
+    for trader in market.opening.traders {
+      fingerprint =
+        (fingerprint * 31 + trader.values.worth(trader.stock.plus(market.list))) % 1_000_003
+    }
+  }
+
+  expect fingerprint == 550544
+}

@@ -1,5 +1,8 @@
 // Takes the place of the baskets once the day's trading is over.
+import widgets/dialog
 import ../cast { Person }
+import ../progress
+import ../rules/builder { Number, last_number }
 import ../rules/score
 import ../rules/values { pineapple_value }
 import ../rules/visit { Move, Stage, Visit }
@@ -7,7 +10,21 @@ import ./answer_key { AnswerKey }
 import ./day_clock { StarRow }
 import ./fraction { Fraction }
 
-pub view Ending(visit: Visit, people: List<Person>, on.move: Move) {
+pub view Ending(number: Number, visit: Visit, people: List<Person>, on.move: Move) {
+  action ask_to_replay() {
+    skip if running
+
+    detail = "This market's stars and chart will be wiped."
+    if await dialog.confirm(
+      "Play it afresh?",
+      detail: detail,
+      accept: "Wipe them",
+      is_destructive: true,
+    ) {
+      progress.forget(number)
+    }
+  }
+
   <section class="panel ending" aria-label="End of the day">
     if visit.stage == :filled {
       <div class="prize"><StarRow stars={score.stars_earned(visit)}/></div>
@@ -25,7 +42,12 @@ pub view Ending(visit: Visit, people: List<Person>, on.move: Move) {
       if visit.stage == :stranded {
         <button on.click={on.move(:give_up)}>"Show the answer"</button>
       }
-      if visit.stage != :filled {
+      if visit.stage == :filled {
+        <button on.click={ask_to_replay()}>"Play it afresh"</button>
+        <a class="button primary" href="?market={number % last_number + 1}">
+          "Row to the next market"
+        </a>
+      } else {
         <button class="primary" on.click={on.move(:next_day)}>"Come back tomorrow"</button>
       }
     </footer>

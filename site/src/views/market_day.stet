@@ -2,6 +2,7 @@
 import ../art/riverbank { Riverbank }
 import ../art/sky { Sky }
 import ../cast
+import ../progress
 import ../rules/boats { Offer }
 import ../rules/builder { Number }
 import ../rules/chart { Chart }
@@ -19,10 +20,9 @@ import ./offer_panel { OfferPanel }
 pub view MarketDay(number: Number) {
   var chosen = 0
   var picked = Swap {}
-  var moves: List<Move> = []
 
   live market = builder.build(number)
-  live visit = Visit.replay(@market, @moves)
+  live visit = Visit.replay(@market, progress.journal.moves_at(number))
   live people = List.filled_by(@market.opening.traders.size, boat => cast.person(number, boat))
   live charts = List.filled_by(@people.size, trader => Chart(@visit.answers_from(trader)))
   live offer = Offer {
@@ -41,12 +41,12 @@ pub view MarketDay(number: Number) {
 
   // A refused offer stays in the baskets, to be sweetened.
   fn make_offer() {
-    @moves.push(:offer(@offer))
+    progress.record(number, :offer(@offer))
     if @visit.log.last()?.is_yes == true { @picked = Swap {} }
   }
 
   fn leave(move: Move) {
-    @moves.push(move)
+    progress.record(number, move)
     @picked = Swap {}
   }
 
@@ -68,7 +68,7 @@ pub view MarketDay(number: Number) {
         on.offer={make_offer()}
       />
     } else {
-      <Ending visit={@visit} people={@people} on.move={leave(value)}/>
+      <Ending number={number} visit={@visit} people={@people} on.move={leave(value)}/>
     }
     <ChartPanel
       visit={@visit}

@@ -1,0 +1,68 @@
+import test_tabs { css, open_tab }
+import ./helpers { cargo, fill_baskets, offer, win }
+
+with test_tabs
+
+test "a reload doesn't undo a trade or lose the chart" {
+  tab = open_tab("/")
+  offer(tab, "Arun", "1 pineapple", "1 coconut")
+  tab.reload()
+  expect cargo(tab, 0) == "9 pineapples and 1 coconut"
+  expect tab.texts(css(".clock h3")) == ["Day 1 · 1 offer"]
+  tab.click("Trade with Arun")
+  expect tab.name_of(css(".chart-row.coconut")) == "coconut: 1–6"
+}
+
+test "each market keeps its own game, and the page opens at the last one played" {
+  tab = open_tab("/")
+  win(tab)
+  tab.click("Row to the next market")
+  expect tab.address() == "/?market=2" and cargo(tab, 0) == "10 pineapples"
+  offer(tab, "Wayan", "2 pineapples", "3 limes")
+  tab.back()
+  expect tab.is_visible("The list is full!")
+  expect cargo(open_tab("/"), 0) == "8 pineapples and 3 limes"
+}
+
+test "an address that names no market opens the first" {
+  tab = open_tab("/?market={each("0", "1000", "lime")}")
+  expect cargo(tab, 1) == "2 coconuts and 13 limes"
+}
+
+test "two tabs can't spend the same pineapples" {
+  (first, second) = (open_tab("/"), open_tab("/"))
+  fill_baskets(second, "Arun", "10 pineapples", "11 coconuts")
+  offer(first, "Arun", "2 pineapples", "4 coconuts")
+  expect second.count(css(".give .picked")) == 8 and second.count(css(".get .picked")) == 7
+  second.click("Make the offer")
+  expect cargo(first, 0) == "11 coconuts" and cargo(first, 2) == "10 pineapples and 2 limes"
+}
+
+test "a saved move can't conjure fruit" {
+  tab = open_tab("/")
+  swap = `{"give":{"counts":[COUNT,0,0,0,0]},"get":{"counts":[0,0,1,0,0]}}`
+  text = `{"moves":[[1,[{"offer":{"to":1,"swap":` + swap + `}}]]]}`
+  tab.store(:local, "pineapple-journal", text.replace("COUNT", "1"))
+  expect cargo(tab, 0) == "9 pineapples and 1 coconut"
+  tab.store(:local, "pineapple-journal", text.replace("COUNT", each("11", "-1", "1.5")))
+  tab.reload()
+  expect cargo(tab, 0) == "10 pineapples"
+}
+
+test "the game can still be played when nothing can be saved" {
+  tab = open_tab("/")
+  tab.set_storage_full(true)
+  win(tab)
+  expect tab.is_visible("The list is full!")
+}
+
+test "playing afresh asks first, and then wipes the chart" {
+  tab = open_tab("/")
+  win(tab)
+  tab.click("Play it afresh")
+  tab.press("escape")
+  expect tab.is_visible("The list is full!")
+  tab.click("Play it afresh")
+  tab.click("Wipe them")
+  expect cargo(tab, 0) == "10 pineapples" and tab.count(css(".cross")) == 0
+}
