@@ -41,3 +41,6 @@ main { min-height: 100dvh; background: var(--river); color: var(--ink) }
 .panel > header { display: flex; align-items: center; justify-content: space-between; gap: 0.5rem }
 h2 { margin: 0; font-family: var(--font-heading); font-size: 1.4rem; line-height: 1.75rem }
 h3 { margin: 0; color: var(--faded); font: 700 0.72rem var(--font-sans); letter-spacing: 0.07em; text-transform: uppercase }
+
+dialog { background: var(--paper); color: var(--ink) }
+dialog > footer { display: flex; flex-wrap: wrap; justify-content: end; gap: 0.5rem }

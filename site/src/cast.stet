@@ -14,3 +14,12 @@ pub table Person | title: Str | shirt: Literal | skin: Literal | yes: Str       
 pub fn person(market_number: Int, boat: Int) -> Person {
   Person.all[(2 * (market_number - 1) + boat) % Person.all.size]
 }
+
+// The first markets are on the map, and the rest only have numbers.
+pub const places: List<Text> = [
+  "Heron Creek", "Lotus Landing", "Kingfisher Canal", "Bamboo Bridge", "Stilt Village",
+  "Otter Bend", "Temple Steps", "Monsoon Wharf", "Lantern Quay", "Old Capital", "Five Waters",
+  "The Delta",
+]
+
+pub fn place(market_number: Int) -> Text { places.get(market_number - 1) else "Open water" }

@@ -12,19 +12,6 @@
 .dusk { --sky-high: #d79bb8; --sky-low: #ffa860; --daylight: sepia(0.35) brightness(0.82) }
 .night { --sky-high: #111c45; --sky-low: #3a4484; --daylight: sepia(0) brightness(0.48); color: var(--paper) }
 
-header {
-  position: relative;
-  display: flex;
-  flex-wrap: wrap;
-  align-items: center;
-  justify-content: space-between;
-  gap: 0.4rem 1rem;
-  width: min(100% - 2rem, 80rem);
-  margin: 0.75rem auto 0;
-}
-
-h1 { margin: 0; font-size: clamp(1.3rem, 2.4vw, 1.9rem); font-style: italic }
-
 .deck {
   display: grid;
   grid-template-columns: 16.5rem minmax(0, 1.45fr) minmax(0, 1fr);

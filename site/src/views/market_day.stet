@@ -14,6 +14,7 @@ import ../rules/visit { Move, Visit }
 import ./chart_panel { ChartPanel }
 import ./ending { Ending }
 import ./errand_panel { ErrandPanel }
+import ./masthead { Masthead }
 import ./moorings { Moorings }
 import ./offer_panel { OfferPanel }
 
@@ -53,7 +54,7 @@ pub view MarketDay(number: Number) {
   <div class="scene {score.hour(@visit).name}">
     <Sky daylight_used={score.daylight_used(@visit)}/>
     <Riverbank/>
-    <header><h1>"What's a Pineapple Worth?"</h1></header>
+    <Masthead number={number}/>
     <Moorings visit={@visit} people={@people} chosen={@chosen} on.choose={row_to(value)}/>
   </div>
   <div class="deck">
