@@ -1,11 +1,12 @@
 // The shopping list, the time of day, and the ways to stop.
 import widgets/dialog
 import ../rules/visit { Move, Visit }
+import ./coach { Coach }
 import ./day_clock { DayClock }
 import ./ending { tomorrow }
 import ./shopping_list { ShoppingList }
 
-pub view ErrandPanel(visit: Visit, on.move: Move) {
+pub view ErrandPanel(visit: Visit, is_first_market: Bool, on.move: Move) {
   action ask_first(question: Text, accept: Text, move: Move) {
     skip if running
 
@@ -18,6 +19,7 @@ pub view ErrandPanel(visit: Visit, on.move: Move) {
     <ShoppingList list={visit.market.list} hold={visit.boats.hold}/>
     <DayClock visit={visit}/>
     if visit.stage == :haggling {
+      if is_first_market and visit.day == 1 { <Coach visit={visit}/> }
       <footer>
         <button
           class="small"

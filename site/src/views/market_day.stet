@@ -58,7 +58,7 @@ pub view MarketDay(number: Number) {
     <Moorings visit={@visit} people={@people} chosen={@chosen} on.choose={row_to(value)}/>
   </div>
   <div class="deck">
-    <ErrandPanel visit={@visit} on.move={leave(value)}/>
+    <ErrandPanel visit={@visit} is_first_market={number == 1} on.move={leave(value)}/>
     if @visit.stage == :haggling {
       <OfferPanel
         visit={@visit}
