@@ -75,3 +75,11 @@ test "a fruit is in one basket at a time, and pressing its last piece puts it ba
   tab.click("Get 3 coconuts")
   expect tab.count(css(".picked")) == 0
 }
+
+test "only the fruit of an accepted swap is thrown" {
+  tab = open_tab("/")
+  offer(tab, "Arun", "2 pineapples", "3 coconuts")
+  expect tab.count(css(".tossed")) == 5 and tab.count(css(".tossed.back")) == 3
+  offer(tab, "Arun", "1 pineapple", "3 coconuts")
+  expect tab.count(css(".tossed")) == 0
+}

@@ -10,7 +10,7 @@ pub table Mood | mouth: Literal {
 pub view BoatArt(cargo: Basket, shirt: Literal, skin: Literal, mood: Mood) {
   <svg viewBox="0 0 240 140" aria-hidden="true">
     <ellipse cx="120" cy="128" rx="98" ry="9" fill="#04323a" opacity="0.3"/>
-    <g class="afloat">
+    <g>
       <Rower shirt={shirt} skin={skin} mood={mood}/>
       <g transform="translate(148 101)"><Heap basket={cargo} width={136.0}/></g>
       <path d="M3 82Q30 99 70 99H170Q210 99 237 82 226 126 182 127H58Q14 126 3 82Z" fill="#7a4423"/>

@@ -18,7 +18,7 @@ pub view Heap(basket: Basket, width: F64) {
 }
 
 fn stack(basket: Basket, width: F64) -> List<Piece> {
-  fruits = basket.kinds().flat_map(fruit => List.filled(basket.count(fruit), fruit))
+  fruits = basket.pieces()
   base = base_size(fruits.size)
   spacing = min(usual_spacing, width / F64(base))
 

@@ -37,6 +37,10 @@ pub fn Basket.filled_by(count: fn(Fruit) -> Count) -> Basket {
 
 pub fn Basket.kinds(self) -> List<Fruit> { Fruit.all.filter(fruit => @count(fruit) > 0) }
 
+pub fn Basket.pieces(self) -> List<Fruit> {
+  @kinds().flat_map(fruit => List.filled(@count(fruit), fruit))
+}
+
 pub fn Basket.is_empty(self) -> Bool { Fruit.all.all(fruit => @count(fruit) == 0) }
 
 pub fn Basket.covers(self, other: Basket) -> Bool {

@@ -1,5 +1,6 @@
 // The row of boats. The player's comes first, and each trader's is a button.
 import ../art/boat_art { BoatArt, Mood }
+import ../art/toss { Toss }
 import ../cast { Person }
 import ../rules/visit { Entry, Visit }
 import ./basket_view { BasketLine }
@@ -25,6 +26,7 @@ pub view Moorings(visit: Visit, people: List<Person>, chosen: Int, on.choose: In
         <BoatArt cargo={stock} shirt={person.shirt} skin={person.skin} mood={mood(@latest, i)}/>
         if @latest is some(entry) and entry.offer.to == i {
           <Bubble key={visit.log.size} person={person} is_yes={entry.is_yes}/>
+          if entry.is_yes { <Toss key={visit.log.size} swap={entry.offer.swap}/> }
         }
         <span class="tag" id="stock-{i}"><b>{person.title}</b> <BasketLine basket={stock}/></span>
       </button>
