@@ -5,6 +5,7 @@
 :root {
   --font-heading: "Iowan Old Style", "Palatino Linotype", Palatino, Georgia, serif;
   --radius: 10px;
+  --secondary: #f1e3c3;
   --river: #0d4f57;
   --paper: #fffaee;
   --straw: #f6ead0;
@@ -43,4 +44,5 @@ h2 { margin: 0; font-family: var(--font-heading); font-size: 1.4rem; line-height
 h3 { margin: 0; color: var(--faded); font: 700 0.72rem var(--font-sans); letter-spacing: 0.07em; text-transform: uppercase }
 
 dialog { background: var(--paper); color: var(--ink) }
+dialog > h2 { margin-bottom: 0.5rem }
 dialog > footer { display: flex; flex-wrap: wrap; justify-content: end; gap: 0.5rem }

@@ -31,12 +31,13 @@ test "a refused offer costs no fruit, and stays in the baskets to be sweetened" 
   tab = open_tab("/")
   offer(tab, "Arun", "1 pineapple", "3 coconuts")
   expect tab.texts(css("#reply")) == ["Arun refused 1 pineapple for 3 coconuts."]
-  expect tab.texts(css(".bubble")) == ["No chance."]
+  expect tab.texts(css(".bubble, .outlook b")) == ["No chance.", "Arun said no."]
   expect cargo(tab, 0) == "10 pineapples"
   expect tab.is_disabled("Make the offer")
 
   tab.click("Get fewer coconuts")
   tab.click("Make the offer")
+  expect tab.texts(css(".outlook b")) == ["Arun said yes."]
   expect cargo(tab, 0) == "9 pineapples and 2 coconuts"
 }
 
@@ -82,4 +83,27 @@ test "only the fruit of an accepted swap is thrown" {
   expect tab.count(css(".tossed")) == 5 and tab.count(css(".tossed.back")) == 3
   offer(tab, "Arun", "1 pineapple", "3 coconuts")
   expect tab.count(css(".tossed")) == 0
+}
+
+test "Next boat goes round the traders" {
+  tab = open_tab("/")
+  tab.click("Next boat")
+  expect tab.is_visible("Make Arun an offer")
+  tab.click("Next boat")
+  expect tab.is_visible("Make Mali an offer")
+}
+
+test "the largest market can be played to its end on a small phone" {
+  set_time_limit(120s)
+  tab = open_tab("/?market=12")
+  tab.resize(360, 640)
+  offer(tab, "Noor", "3 pineapples", "8 mangoes")
+  offer(tab, "Arun", "6 mangoes", "9 coconuts")
+  offer(tab, "Bao", "6 coconuts", "11 mangosteens")
+  offer(tab, "Wayan", "3 mangosteens", "9 limes")
+  expect not tab.overflows_horizontally(css("html"))
+  offer(tab, "Linh", "5 limes", "10 pineapples")
+  expect tab.is_visible("The list is full!")
+  expect not tab.overflows_horizontally(css("html"))
+    and not tab.overflows_horizontally(css(".answer-key"))
 }

@@ -20,7 +20,7 @@ pub view Riverbank() {
     <g id="land">
       <path d="M0 150Q130 95 280 135T560 128 900 132 1240 120 1600 150V192H0Z" fill="#8fc4a4"/>
       <path
-        d="M0 165q40-32 90-8 50-28 110 0 60-30 130 0 70-26 140 0 60-30 120 0 50-24 120 0 60-28 130 0 70-24 140 0 60-30 120 0 60-26 130 0 60-30 130 0 60-26 120 0 60-28 120 0V192H0Z"
+        d="M0 165q40-32 90-8 50-28 110 0 60-30 130 0 70-26 140 0 60-30 120 0 50-24 120 0 60-28 130 0 70-24 140 0 60-30 120 0 60-26 130 0 60-30 130 0 60-26 120 0 60-28 120 8V192H0Z"
         fill="#4a9c6b"
       />
       <rect y="188" width="1600" height="232" fill="url(#water)"/>

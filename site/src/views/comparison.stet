@@ -5,10 +5,9 @@ import ../rules/fruit { Fruit }
 import ../rules/reading
 import ./value_chart { Axis, axis_height, column_x }
 
-const line_height = 13
-
 pub view Comparison(charts: List<Chart>, people: List<Person>, fruits: List<Fruit>) {
-  live group_height = line_height * people.size + 10
+  live line_height = (260 / (people.size * fruits.size)).clamp(13, 24)
+  live group_height = @line_height * people.size + 10
   live height = axis_height + @group_height * fruits.size
 
   <svg viewBox="-30 0 392 {@height + 1}" role="group" aria-label="Everyone's possible values">
@@ -17,7 +16,12 @@ pub view Comparison(charts: List<Chart>, people: List<Person>, fruits: List<Frui
       <g class="compared {fruit.name}" transform="translate(0 {axis_height + i * @group_height})">
         <use href="#shape-{fruit.name}" transform="translate(-15 {@group_height / 2}) scale(0.75)"/>
         for trader, person in people key trader {
-          <Strip person={person} fruit={fruit} chart={charts[trader]} y={7 + line_height * trader}/>
+          <Strip
+            person={person}
+            fruit={fruit}
+            chart={charts[trader]}
+            y={@line_height * trader + @line_height / 2 + 1}
+          />
         }
         <path d="M-30 {@group_height}H362"/>
       </g>

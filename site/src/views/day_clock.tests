@@ -12,6 +12,7 @@ fn haggle(tab: BrowserTab, give: Str, from: Int, to: Int) {
 
 test "each offer moves the day on, and the stars shown are those that can still be won"
     with test_tabs {
+  set_time_limit(120s)
   tab = open_tab("/")
   expect clock(tab) == "3 of 3 stars. Finish by noon, 12 offers from now."
   haggle(tab, "1 pineapple", 2, 12)

@@ -2,8 +2,7 @@
   position: relative;
   display: flex;
   flex-direction: column;
-  min-height: 20rem;
-  overflow: clip;
+  overflow-x: clip;
 }
 
 .dawn { --sky-high: #a9d4ee; --sky-low: #ffe2bd }
@@ -13,12 +12,14 @@
 .night { --sky-high: #111c45; --sky-low: #3a4484; --daylight: sepia(0) brightness(0.48); color: var(--paper) }
 
 .deck {
+  position: relative;
   display: grid;
   grid-template-columns: 16.5rem minmax(0, 1.45fr) minmax(0, 1fr);
   gap: 0.85rem;
   width: min(100% - 1.5rem, 84rem);
   margin-inline: auto;
   padding-bottom: 1rem;
+  outline: none;
 }
 
 @media (width < 70rem) {

@@ -57,7 +57,7 @@ pub view MarketDay(number: Number) {
     <Masthead number={number}/>
     <Moorings visit={@visit} people={@people} chosen={@chosen} on.choose={row_to(value)}/>
   </div>
-  <div class="deck">
+  <div class="deck" tabindex="-1">
     <ErrandPanel visit={@visit} is_first_market={number == 1} on.move={leave(value)}/>
     if @visit.stage == :haggling {
       <OfferPanel
@@ -67,6 +67,7 @@ pub view MarketDay(number: Number) {
         offer={@offer}
         on.pick={@picked = value}
         on.offer={make_offer()}
+        on.next_boat={row_to((@chosen + 1) % @people.size)}
       />
     } else {
       <Ending number={number} visit={@visit} people={@people} on.move={leave(value)}/>

@@ -3,9 +3,9 @@
   display: grid;
   grid-template-columns: repeat(var(--berths), minmax(0, 1fr));
   align-items: start;
-  width: min(100% - 2rem, var(--berths) * 19rem, 80rem);
-  margin: auto auto 0;
-  padding: 2.25rem 0 0.75rem;
+  width: min(100% - 2rem, var(--berths) * 19rem, 84rem);
+  margin-inline: auto;
+  padding: 5.5rem 0 0.75rem;
 }
 
 .berth {
@@ -21,19 +21,18 @@
 }
 
 .tag {
-  display: flex;
-  flex-wrap: wrap;
-  justify-content: center;
-  align-items: center;
-  gap: 0 0.5em;
-  padding: 0.15rem 0.75rem;
+  padding: 0.15rem 0.55rem;
   border-radius: 1rem;
   background: #06343bcc;
   color: white;
-  font-size: 0.9rem;
+  font-size: 0.85rem;
+  line-height: 1.6;
+  text-align: center;
+  text-wrap: balance;
   transition: background 0.15s, color 0.15s;
 }
 
+.tag b { margin-right: 0.3em }
 button:hover .tag { background: #17707a }
 button[aria-pressed="true"] .tag { background: var(--paper); color: var(--ink); box-shadow: 0 0 0 3px var(--gold) }
 .yours b { color: var(--gold) }
@@ -42,7 +41,7 @@ button[aria-pressed="true"] .tag { background: var(--paper); color: var(--ink); 
 button > :global(svg) { scale: -1 1 }
 
 @media (width < 44rem) {
-  .moorings { display: flex; flex-wrap: wrap; justify-content: center; width: 100%; row-gap: 0.5rem }
+  .moorings { display: flex; flex-wrap: wrap; justify-content: center; width: calc(100% - 0.5rem); row-gap: 0.25rem; padding-top: 3.75rem }
   .berth { width: 33.3%; padding: 0 0.2rem }
   .tag { font-size: 0.75rem; padding-inline: 0.45rem }
 }

@@ -1,8 +1,28 @@
+.offer > header { gap: 0 }
+h2 { flex: 1 }
+header button { padding-inline: 0.45rem }
+
 .trays { display: grid; grid-template-columns: repeat(auto-fit, minmax(min(14rem, 100%), 1fr)); gap: 0.6rem }
 
-footer { display: flex; align-items: center; gap: 1rem; min-height: 2.75rem; margin-top: auto }
+/* The button stays in reach in a short window. */
+footer {
+  position: sticky;
+  bottom: 0;
+  display: flex;
+  align-items: center;
+  gap: 1rem;
+  margin: auto 0 -0.5rem;
+  padding-block: 0.35rem 0.5rem;
+  background: var(--paper);
+}
+
 footer button { flex: none; min-height: 2.75rem; padding-inline: 1.25rem; font-size: 1rem; font-weight: 700 }
 .outlook { flex: 1; margin: 0; color: var(--faded); line-height: 1.3 }
 b { color: var(--ink) }
 b.yes { color: var(--yes) }
 b.no { color: var(--no) }
+
+@media (width < 44rem) {
+  h2 { font-size: 1.2rem }
+  footer { position: static }
+}

@@ -1,4 +1,5 @@
 // Where the player fills two baskets and makes an offer.
+import icons { Icon }
 import ../cast { Person }
 import ../rules/boats { Offer }
 import ../rules/chart { Chart }
@@ -15,14 +16,25 @@ pub view OfferPanel(
   offer: Offer,
   on.pick: Swap,
   on.offer,
+  on.next_boat,
 ) {
   live obstacle = visit.obstacle(offer)
+  live latest = visit.offers_today().last()
+  live has_just_agreed = @latest is some(entry) and entry.is_yes and entry.offer.to == offer.to
 
   <section class="panel offer" aria-label="Your offer">
     <header>
       <h2>"Make {person.title} an offer"</h2>
-      <button class="ghost small" aria-disabled={offer.swap == Swap {}} on.click={on.pick(Swap {})}>
-        "Empty the baskets"
+      <button
+        class="ghost small"
+        aria-label="Empty the baskets"
+        aria-disabled={offer.swap == Swap {}}
+        on.click={on.pick(Swap {})}
+      >
+        "Empty"
+      </button>
+      <button class="ghost small" on.click={on.next_boat()}>
+        "Next boat" <Icon name={icons.chevron_right}/>
       </button>
     </header>
     <div class="trays">
@@ -38,7 +50,7 @@ pub view OfferPanel(
     <footer>
       <p class="outlook">
         if @obstacle is some(obstacle) {
-          {advice(obstacle, person)}
+          <Advice obstacle={obstacle} person={person} has_just_agreed={@has_just_agreed}/>
         } else {
           <Outlook forecast={reading.forecast(chart, offer.swap)}/>
         }
@@ -68,12 +80,17 @@ view Outlook(forecast: Forecast) {
   }
 }
 
-fn advice(obstacle: Obstacle, person: Person) -> Text {
+// The answer is repeated here, since on a phone the boats may be out of sight.
+view Advice(obstacle: Obstacle, person: Person, has_just_agreed: Bool) {
   match obstacle {
+    :nothing_given if has_just_agreed => {
+      <b class="yes">"{person.title} said yes."</b> " Pick fruit for your next offer."
+    }
     :nothing_given => "Pick some of your fruit to give."
     :nothing_asked => "Now pick what you want from {person.title}."
-    :already_refused => "{person.title} has refused this. Give more, or ask for less."
-    :no_such_fruit => "That fruit has gone."
-    :day_is_over => "The day's trading is over."
+    :already_refused => {
+      <b class="no">"{person.title} said no."</b> " Give more, or ask for less."
+    }
+    :no_such_fruit | :day_is_over => "This offer can't be made."
   }
 }

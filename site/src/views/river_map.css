@@ -10,7 +10,7 @@ nav {
 }
 
 nav > svg { position: absolute; width: 100%; height: 100% }
-path { fill: none; stroke: #6cc9b8; stroke-width: 24; vector-effect: non-scaling-stroke }
+path { fill: none; stroke: #6cc9b8; stroke-width: 18; vector-effect: non-scaling-stroke }
 
 a {
   position: relative;
@@ -41,3 +41,8 @@ b {
 
 a:hover b { scale: 1.12 }
 a[aria-current] b { background: var(--gold) }
+
+@media (width < 44rem) {
+  a { padding-inline: 0.8rem; font-size: 0.72rem }
+  path { stroke-width: 12 }
+}

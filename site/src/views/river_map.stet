@@ -19,7 +19,7 @@ pub view RiverMap(on.close) {
     <p>"The markets grow as you go downstream. Stop at any of them."</p>
     <nav aria-label="Markets">
       <svg viewBox="0 0 400 300" preserveAspectRatio="none" aria-hidden="true">
-        <path d="M-10 38Q20 26 50 32T150 32 250 32 350 32C402 36 402 128 350 132Q300 142 250 132T150 132 50 132C-2 136-2 228 50 232Q100 242 150 232T250 232 350 232 420 232"/>
+        <path d="M-10 38Q20 26 50 32T150 32 250 32 350 32C408 30 408 134 350 132Q300 142 250 132T150 132 50 132C-8 130-8 234 50 232Q100 242 150 232T250 232 350 232 420 232"/>
       </svg>
       for number in 1..=places.size { <Stop number={number} on.go={on.close()}/> }
     </nav>

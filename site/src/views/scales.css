@@ -1,13 +1,12 @@
-@property --tilt { syntax: "<angle>"; inherits: true; initial-value: 0deg }
-
-.scales { width: 100%; max-width: 30rem; margin: auto auto 0; transition: --tilt 0.5s }
+.scales { width: 100%; max-width: 30rem; max-height: max(7.75rem, 100dvh - 35rem); margin: auto auto 0; overflow: visible; --tilt: 0deg }
 .lean-left { --tilt: -5deg }
 .lean-right { --tilt: 5deg }
-.lean-unsure { animation: waver 3s linear infinite }
 
 /* The pans turn back by as much as the beam turns, so they hang straight. */
-.beam { rotate: var(--tilt) }
-.pan { rotate: calc(-1 * var(--tilt)) }
+.beam { --way: 1 }
+.pan { --way: -1 }
+.beam, .pan { rotate: calc(var(--way) * var(--tilt)); transition: rotate 0.5s }
+.lean-unsure :is(.beam, .pan) { animation: waver 3s linear infinite }
 
 .stand { fill: #a8703f }
 .pole { fill: none; stroke: #7a4423; stroke-width: 6; stroke-linecap: round }
@@ -19,8 +18,8 @@ text { fill: var(--faded); font-size: 14px; text-anchor: middle }
 tspan { fill: var(--ink); font-weight: 700 }
 
 @keyframes waver {
-  20%, 30% { --tilt: 2deg }
-  70%, 80% { --tilt: -2deg }
+  20%, 30% { transform: rotate(calc(var(--way) * 2deg)) }
+  70%, 80% { transform: rotate(calc(var(--way) * -2deg)) }
 }
 
 @media (width < 44rem) {

@@ -41,6 +41,8 @@ pub view Axis(height: Int) {
   <g aria-hidden="true">
     <rect class="yardstick" x={column_x(pineapple_value) - 13} width="26" height={height} rx="6"/>
     <use href="#shape-pineapple" transform="translate({column_x(pineapple_value)} 13) scale(0.5)"/>
+    <text class="aside" x={column_x(3)} y="17">"less than a pineapple"</text>
+    <text class="aside" x={column_x(9) + 13} y="17">"more than a pineapple"</text>
     for value in scale { <text x={column_x(value)} y="37">"{value}"</text> }
   </g>
 }
