@@ -107,3 +107,9 @@ test "the largest market can be played to its end on a small phone" {
   expect not tab.overflows_horizontally(css("html"))
     and not tab.overflows_horizontally(css(".answer-key"))
 }
+
+test "clicking at random never breaks the page" {
+  set_time_limit(120s)
+  tab = open_tab("/?market={each(1, 7)}")
+  tab.run_random_steps(60)
+}

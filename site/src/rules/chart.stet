@@ -72,6 +72,10 @@ pub fn Chart.row(self, fruit: Fruit) -> [Int; top_value] {
 
 // Returns the least and the most that a basket could be worth to the trader.
 pub fn Chart.worth(self, basket: Basket) -> Span? {
+  claim every values in @possible {
+    result is some(span) and span.low <= values.worth(basket) <= span.high
+  }
+
   worths = @possible.map(values => values.worth(basket))
   Span { low: try worths.min(), high: try worths.max() }
 }

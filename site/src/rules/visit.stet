@@ -3,6 +3,7 @@ import json { Json }
 import ./boats { Boats, Offer, is_reshuffle }
 import ./chart { Answer, Chart, fits }
 import ./dead_end { is_dead_end }
+import ./fruit { Basket }
 import ./market { Market }
 import ./values { Values }
 
@@ -31,6 +32,10 @@ pub type Visit {
     0 <= entry.offer.to < @market.opening.traders.size
       and entry.is_yes == @market.opening.traders[entry.offer.to].values.accepts(entry.offer.swap)
   }
+  // No run of clever offers leaves a trader poorer than they began.
+  claim every i in 0..@boats.traders.size {
+    @boats.traders[i].wealth() >= @market.opening.traders[i].wealth()
+  }
   claim (@stage == :filled) == @boats.hold.covers(@market.list)
 
 pub fn Visit.new(take market: Market) -> Visit { Visit { boats: market.opening, market } }
@@ -49,6 +54,14 @@ pub fn Visit.replay(take market: Market, moves: [Move]) -> Visit {
 }
 
 pub fn Visit.obstacle(self, offer: Offer) -> Obstacle? {
+  // While the day lasts, nothing stands in the way of a real swap that the trader would accept.
+  spec is_real = @boats.allows(offer)
+    and offer.swap.give != Basket {}
+    and offer.swap.get != Basket {}
+  claim if @stage == :haggling and is_real and @boats.traders[offer.to].values.accepts(offer.swap) {
+    result is none
+  }
+
   if @stage != :haggling { return :day_is_over }
   if offer.swap.give.is_empty() { return :nothing_given }
   if offer.swap.get.is_empty() { return :nothing_asked }

@@ -1,3 +1,4 @@
+import ./fruit { Fruit }
 import ./helpers { offer, small_market }
 
 const stingy = Move.offer(offer(0, 1, :pineapple, 3, :mango))
@@ -43,4 +44,38 @@ test "values are revealed by winning or giving up, and not by a dead end" {
 
 test "any moves at all can be replayed, as damaged storage might have them" (moves: List<Move>) {
   expect after(moves).log.size <= moves.size
+}
+
+type Pieces = Int where 1 <= it <= 5
+data Try { is_to_second: Bool, given: Pieces, give: u8, gotten: Pieces, get: u8 }
+
+fn one_of(basket: Basket, choice: u8) -> Fruit { basket.kinds()[choice % basket.kinds().size] }
+
+test "a trader's answers are the offers made to them, in order" (tries: List<Try>) {
+  var visit = after([]), expected = List<Answer>()
+  for attempt in tries {
+    to = if attempt.is_to_second { 1 } else { 0 }
+    (hold, stock) = (visit.boats.hold, visit.boats.traders[to].stock)
+    made = offer(
+      to,
+      attempt.given,
+      one_of(hold, attempt.give),
+      attempt.gotten,
+      one_of(stock, attempt.get),
+    )
+    if to == 1 and visit.obstacle(made) is none {
+      expected.push(Answer {
+        swap: made.swap,
+        is_yes: to_second(made.swap.give) >= to_second(made.swap.get),
+      })
+    }
+
+    visit.make_offer(made)
+  }
+
+  expect visit.answers_from(1) == expected
+}
+
+fn to_second(basket: Basket) -> Int {
+  6 * basket.count(:pineapple) + 10 * basket.count(:mango) + 5 * basket.count(:coconut)
 }
