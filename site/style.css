@@ -5,7 +5,7 @@
 :root {
   --font-heading: "Iowan Old Style", "Palatino Linotype", Palatino, Georgia, serif;
   --radius: 10px;
-  --secondary: #f1e3c3;
+  --secondary: #f6ead0;
   --river: #0d4f57;
   --paper: #fffaee;
   --straw: #f6ead0;
