@@ -99,12 +99,12 @@ proof fn reach_never_grows(before: Boats, after: Boats, to: Int, prices: Prices)
   require is_exchange(before, after, to)
   claim reach(after, prices) <= reach(before, prices)
 
+  // The two boats' fruit costs the same in all, and the part that the trader must keep can only
+  // grow.
   (was, now) = (before.traders[to], after.traders[to])
   prove exact_cost(after.hold, prices) + exact_cost(now.stock, prices)
     == exact_cost(before.hold, prices) + exact_cost(was.stock, prices)
   prove rate(now.values, prices) * now.wealth() >= rate(was.values, prices) * was.wealth()
-  prove after.traders.sum(trader => winnable(trader, prices)) - winnable(now, prices)
-    == before.traders.sum(trader => winnable(trader, prices)) - winnable(was, prices)
 }
 
 // Says that each state follows from the last by an exchange with the next of these traders. Every
