@@ -5,7 +5,7 @@
 :root {
   --font-heading: "Iowan Old Style", "Palatino Linotype", Palatino, Georgia, serif;
   --radius: 10px;
-  --secondary: #f6ead0;
+  --secondary: light-dark(#f6ead0, #2b2a22);
   --river: #0d4f57;
   --paper: #fffaee;
   --straw: #f6ead0;
@@ -23,6 +23,10 @@
 main { min-height: 100dvh; background: var(--river); color: var(--ink) }
 
 .fruit-icon { width: 1.5em; height: 1.5em; flex: none; vertical-align: middle }
+
+@media (width >= 108rem) and (height >= 56rem) {
+  :root { font-size: 122% }
+}
 
 @media (prefers-reduced-motion: reduce) {
   *, ::before, ::after { animation: none !important; transition: none !important }

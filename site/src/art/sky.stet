@@ -3,7 +3,8 @@ import math { pi }
 
 // `daylight_used` is 0 at dawn and 1 at sunset.
 pub view Sky(daylight_used: F64) {
-  live along = min(daylight_used, 1.1)
+  // At night the sun drops behind the far bank.
+  live along = if daylight_used > 1.0 { 1.25 } else { daylight_used }
 
   <svg class="sky" aria-hidden="true">
     if daylight_used > 1.0 {
@@ -15,7 +16,7 @@ pub view Sky(daylight_used: F64) {
     <circle
       class="sun"
       r="24"
-      style.translate="{30.0 + 46.0 * @along}% {88.0 - 58.0 * (pi * @along).sin()}px"
+      style.translate="{30.0 + 46.0 * @along}% {6.2 - 4.3 * (pi * @along).sin()}rem"
     />
   </svg>
 }
