@@ -27,6 +27,12 @@ test "an accepted offer moves the fruit, and the list follows" {
   expect tab.texts(css(".shopping .done b")) == ["4 pineapples", "3 coconuts"]
 }
 
+test "the line under an item fills in proportion" {
+  tab = open_tab("/")
+  offer(tab, "Mali", "1 pineapple", "1 lime")
+  expect tab.attribute(css(".shopping li:last-child"), "style")?.contains("10%") == true
+}
+
 test "a refused offer costs no fruit, and stays in the baskets to be sweetened" {
   tab = open_tab("/")
   offer(tab, "Arun", "1 pineapple", "3 coconuts")

@@ -17,6 +17,16 @@ test "filling the list earns stars and reveals the values" {
   // Mali's coconut is 12, whose column is centered on 348.
   expect tab.attribute(css(".truth.coconut"), "cx") == "348"
   expect tab.name_of(css(".truth.lime")) == "really 5"
+  tab.click("Trade with Arun")
+  expect tab.name_of(css(".truth.lime")) == "really 4"
+}
+
+test "a refusal counts as an offer, but not toward what was overpaid" {
+  tab = open_tab("/")
+  offer(tab, "Arun", "1 pineapple", "3 coconuts")
+  win(tab)
+  expect tab.texts(css(".summary"))
+    == ["It took you 3 offers, and you overpaid by 1 2/3 pineapples in all."]
 }
 
 test "a ruinous offer ends the day, and tomorrow keeps the chart but earns one star" {
