@@ -21,7 +21,7 @@ These are **proved** of the code in site/src/rules, for every call that returns.
 - A trader's values never change, and every answer comes from them.
 - While the day lasts, a swap of fruit that both sides have is accepted exactly when it leaves the trader no worse off. A yes moves just the two baskets, and a no moves nothing.
 - A chart crosses off a value exactly when no set of values that has it fits the answers that the chart is given. A trader's real values are never crossed off. That the chart is given all of their answers is only tested.
-- "A sure yes", "a sure no" and the range under each basket hold for everything that's left on the chart.
+- "A sure yes", "a sure no" and the range under each basket hold for everything that's left on the chart. That the range is no wider than it need be is only tested.
 - The game is won exactly when your boat holds the whole list.
 - If the page says that the list is out of reach, no trades could fill it. The reverse doesn't hold, so you can be stuck without being told.
 
