@@ -1,3 +1,5 @@
+import ./helpers { fingerprint }
+
 // This follows a route with arithmetic of its own, and doesn't use the rules' code for a trade.
 fn left_over(market: Market) -> List<Int> {
   var hold: List<Int> = [10, 0, 0, 0, 0]
@@ -33,16 +35,27 @@ test "the first twelve markets grow" {
   expect markets.map(market => market.fruits().size) == [3, 3, 3, 3, 4, 4, 4, 4, 5, 5, 5, 5]
 }
 
-// A saved game is a list of moves, which would mean something else in a different market.
-test "the markets haven't changed" {
-  var fingerprint = 0
-  for number in 1..=last_number by 7 {
-    market = build(number)
-    for trader in market.opening.traders {
-      fingerprint =
-        (fingerprint * 31 + trader.values.worth(trader.stock.plus(market.list))) % 1_000_003
-    }
-  }
+// Gives every part of a market.
+fn in_words(market: Market) -> Text {
+  traders = market.opening.traders.map(trader => {
+    values = Fruit.all.map(fruit => "{trader.values.of(fruit)}")
+    "{trader.stock.in_words()} at {values.join(" ")}"
+  })
 
-  expect fingerprint == 550544
+  route = market.route.map(offer => {
+    "{offer.swap.give.in_words()} to {offer.to} for {offer.swap.get.in_words()}"
+  })
+
+  "{traders.join("; ")}. Wanted: {market.list.in_words()}. Route: {route.join("; ")}."
+}
+
+// A saved game is a list of moves, which would mean something else in a different market. So if
+// this fails, a new fingerprint isn't the mend unless saved games and shared links are dealt with
+// too.
+test "no part of any market has changed" {
+  markets = List.filled_by(last_number, i => in_words(build(i + 1)))
+  expect markets[0]
+    == "2 coconuts and 13 limes at 6 7 12 5 5; 11 coconuts and 2 limes at 6 3 3 4 4. Wanted: 4 pineapples, 3 coconuts and 10 limes. Route: 4 pineapples to 1 for 8 coconuts; 5 coconuts to 0 for 10 limes."
+  expect fingerprint(markets[..12]) == "26744dfa3f17"
+  expect fingerprint(markets) == "015e61357f27"
 }

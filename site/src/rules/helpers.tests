@@ -1,4 +1,6 @@
-// A market that's small enough to work out by hand.
+// A market that's small enough to work out by hand, and what else the rules' tests share.
+import codec
+import sha256
 import ./boats { Boats, Offer, Trader }
 import ./fruit { Basket, Count, Fruit }
 import ./market { Market }
@@ -35,3 +37,6 @@ pub fn small_market() -> Market {
   list = Basket { counts: [5, 0, 10, 0, 0] }
   Market.checked(two_boats().traders, list, route) else panic("the route doesn't fill the list")
 }
+
+// Stands for more lines than a test could list.
+pub fn fingerprint(lines: [Text]) -> Text { codec.hex(sha256.sha256(lines.join("\n"))[..6]) }
