@@ -66,3 +66,26 @@ test "playing afresh asks first, and then wipes the chart" {
   tab.click("Wipe them")
   expect cargo(tab, 0) == "10 pineapples" and tab.count(css(".cross")) == 0
 }
+
+// These are games as the first release saved them, so don't edit them to suit the code. Each market
+// on the map is won by its route: 1 after eleven refusals, 2 after giving up, and 12 after a dead
+// end.
+const saved_games: [u8] = embed "saved_games.json"
+
+test "games that the first release saved still mean the same" {
+  tab = open_tab("/")
+  tab.store(:local, "pineapple-journal", saved_games.utf8_lossy())
+  tab.reload()
+  expect tab.texts(css(".clock h3")) == ["Day 2 · 5 offers"]
+
+  // One of the three offers to Noor came after the dead end, so she never heard it.
+  tab.click("Trade with Noor")
+  expect tab.texts(css(".answers b")) == ["Yes", "Yes"]
+
+  tab.click("Market 12: The Delta")
+  stars = List.filled_by(12, i => tab.count(css("nav a[href$='={i + 1}'] .lit")))
+  expect stars == [2, 1, 3, 3, 3, 3, 3, 3, 3, 3, 3, 1]
+
+  tab.visit("/?market=999")
+  expect tab.is_visible("The traders tell all")
+}
