@@ -65,6 +65,10 @@ pub fn Chart.row(self, fruit: Fruit) -> [Int; top_value] {
     (result[value - 1] > 0) == any values in @possible { values.of(fruit) == value }
   }
 
+  claim every value: Value {
+    result[value - 1] == @possible.count(values => values.of(fruit) == value)
+  }
+
   var counts = [0; top_value]
   for values in @possible { counts[values.of(fruit) - 1] += 1 }
   counts
@@ -74,6 +78,12 @@ pub fn Chart.row(self, fruit: Fruit) -> [Int; top_value] {
 pub fn Chart.worth(self, basket: Basket) -> Span? {
   claim every values in @possible {
     result is some(span) and span.low <= values.worth(basket) <= span.high
+  }
+
+  // It's no wider than it need be.
+  claim if result is some(span) {
+    (any values in @possible { values.worth(basket) == span.low })
+      and (any values in @possible { values.worth(basket) == span.high })
   }
 
   worths = @possible.map(values => values.worth(basket))

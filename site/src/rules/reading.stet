@@ -1,15 +1,21 @@
 // Figures and words that are read off a chart.
 import ./chart { Chart, Span, scale }
 import ./fruit { Fruit }
-import ./values { Swap }
+import ./values { Swap, Value }
 
 // `open` has the percentage of the chart's possibilities that would accept.
 pub type Forecast = sure_yes | sure_no | open(percent: Int)
 
 pub fn forecast(chart: Chart, swap: Swap) -> Forecast {
   claim (result == :sure_no) == every values in chart.possible { not values.accepts(swap) }
-  claim if result == :sure_yes {
-    every values in chart.possible { values.accepts(swap) }
+  claim (result == :sure_yes)
+    == (chart.possible.size > 0 and every values in chart.possible { values.accepts(swap) })
+
+  // A percentage is less than one away from the truth, and never passes for a certainty.
+  spec yeses = chart.possible.count(values => values.accepts(swap))
+  claim if result is :open(percent) {
+    1 <= percent <= 99
+      and (percent - 1) * chart.possible.size < 100 * yeses < (percent + 1) * chart.possible.size
   }
 
   total = chart.possible.size
@@ -23,9 +29,18 @@ pub fn forecast(chart: Chart, swap: Swap) -> Forecast {
 
 // The unbroken runs of values that aren't crossed off. Ties between fruits can leave gaps.
 pub fn runs(chart: Chart, fruit: Fruit) -> List<Span> {
+  claim every value: Value {
+    (any run in result { run.low <= value <= run.high }) == (chart.row(fruit)[value - 1] > 0)
+  }
+
   row = chart.row(fruit)
   var found = List<Span>()
-  for value in scale {
+  for done, value in scale {
+    invariant every run in found { run.low <= run.high <= done }
+    invariant every earlier in 1..=done {
+      (any run in found { run.low <= earlier <= run.high }) == (row[earlier - 1] > 0)
+    }
+
     if row[value - 1] == 0 { continue }
     if found.last()?.high == value - 1 {
       found[found.size - 1].high = value
