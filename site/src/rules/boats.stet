@@ -51,19 +51,20 @@ pub spec fn is_exchange(before: Boats, after: Boats, to: Int) -> Bool {
     })
 }
 
+// Says that the two baskets have changed boats, and that nothing else has changed.
+pub spec fn is_swap(before: Boats, offer: Offer, after: Boats) -> Bool {
+  is_exchange(before, after, offer.to) and every fruit: Fruit {
+    after.hold.count(fruit)
+      == before.hold.count(fruit) - offer.swap.give.count(fruit) + offer.swap.get.count(fruit)
+  }
+}
+
 // Makes the swap if the trader accepts it, and returns whether they did.
 pub fn Boats.trade(edit self, offer: Offer) -> Bool {
   claim result == old (@allows(offer) and @traders[offer.to].values.accepts(offer.swap))
   claim if not result { identical(self, old self) }
-  claim if result {
-    every fruit: Fruit {
-      @hold.count(fruit)
-        == old @hold.count(fruit) - offer.swap.give.count(fruit) + offer.swap.get.count(fruit)
-    }
-  }
-
+  claim if result { is_swap(old self, offer, self) }
   claim is_reshuffle(old self, self)
-  claim if result { is_exchange(old self, self, offer.to) }
 
   if not @allows(offer) { return false }
   trader = @traders[offer.to]

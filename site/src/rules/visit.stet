@@ -1,6 +1,6 @@
 // One player's dealings with one market, from arriving to going home.
 import json { Json }
-import ./boats { Boats, Offer, is_reshuffle }
+import ./boats { Boats, Offer, is_reshuffle, is_swap }
 import ./chart { Answer, Chart, fits }
 import ./dead_end { is_dead_end }
 import ./fruit { Basket }
@@ -38,6 +38,60 @@ pub type Visit {
   }
   claim (@stage == :filled) == @boats.hold.covers(@market.list)
 
+// The rules of play. They say all that a move does, so only one visit can follow from another.
+pub spec fn follows(before: Visit, move: Move, after: Visit) -> Bool {
+  match move {
+    :offer(offer) if before.can_put(offer) => is_answered(before, offer, after)
+    :give_up if before.stage != :filled => is_given_up(before, after)
+    :next_day if before.can_start_over() => is_next_day(before, after)
+    else => after == before
+  }
+}
+
+spec fn Visit.can_put(self, offer: Offer) -> Bool {
+  @stage == :haggling
+    and offer.swap.give != Basket {}
+    and offer.swap.get != Basket {}
+    and @boats.allows(offer)
+    and every entry in @log { entry.is_yes or entry.offer != offer }
+}
+
+spec fn Visit.can_start_over(self) -> Bool {
+  @stage != :filled and (@stage != :haggling or @boats != @market.opening)
+}
+
+spec fn is_answered(before: Visit, offer: Offer, after: Visit) -> Bool {
+  trader = before.boats.traders.get(offer.to) else return false
+  is_yes = trader.values.accepts(offer.swap)
+  after.market == before.market
+    and (if is_yes {
+      is_swap(before.boats, offer, after.boats)
+    } else {
+      after.boats == before.boats
+    })
+    and after.log == before.log + [Entry { offer, is_yes, day: before.day }]
+    and after.day == before.day
+    and after.stage != :gave_up
+    and (after.stage == :stranded)
+      == (is_yes and after.stage != :filled and is_dead_end(after.boats, after.market.list))
+}
+
+spec fn is_given_up(before: Visit, after: Visit) -> Bool {
+  after.market == before.market
+    and after.boats == before.boats
+    and after.log == before.log
+    and after.day == before.day
+    and after.stage == :gave_up
+}
+
+spec fn is_next_day(before: Visit, after: Visit) -> Bool {
+  after.market == before.market
+    and after.boats == before.market.opening
+    and after.log == before.log
+    and after.day == before.day + 1
+    and after.stage == :haggling
+}
+
 pub fn Visit.new(take market: Market) -> Visit { Visit { boats: market.opening, market } }
 
 pub fn Visit.replay(take market: Market, moves: [Move]) -> Visit {
@@ -54,6 +108,8 @@ pub fn Visit.replay(take market: Market, moves: [Move]) -> Visit {
 }
 
 pub fn Visit.obstacle(self, offer: Offer) -> Obstacle? {
+  claim (result is none) == @can_put(offer)
+
   // While the day lasts, nothing stands in the way of a real swap that the trader would accept.
   spec is_real = @boats.allows(offer)
     and offer.swap.give != Basket {}
@@ -71,6 +127,8 @@ pub fn Visit.obstacle(self, offer: Offer) -> Obstacle? {
 }
 
 fn Visit.make_offer(edit self, offer: Offer) {
+  claim follows(old self, :offer(offer), self)
+
   spec is_accepted =
     old (@obstacle(offer) is none and @boats.traders[offer.to].values.accepts(offer.swap))
 
@@ -94,11 +152,15 @@ fn Visit.make_offer(edit self, offer: Offer) {
 }
 
 fn Visit.give_up(edit self) {
+  claim follows(old self, :give_up, self)
+
   if @stage != :filled { @stage = :gave_up }
 }
 
 // A new day has the same traders and opening stock, so what the player has learned still holds.
 fn Visit.begin_next_day(edit self) {
+  claim follows(old self, :next_day, self)
+
   if not @can_begin_next_day() { return }
   @boats = @market.opening
   @day += 1
