@@ -109,7 +109,7 @@ proof fn reach_never_grows(before: Boats, after: Boats, to: Int, prices: Prices)
 
 // Says that each state follows from the last by an exchange with the next of these traders. Every
 // trade is one, as `Boats.trade` claims.
-spec fn is_history(states: [Boats], partners: [Int]) -> Bool {
+pub spec fn is_history(states: [Boats], partners: [Int]) -> Bool {
   states.size == partners.size + 1
     and every i in 0..partners.size { is_exchange(states[i], states[i + 1], partners[i]) }
 }

@@ -4,6 +4,7 @@ import ./boats { Boats, Offer, is_reshuffle, is_swap }
 import ./chart { Answer, Chart, fits }
 import ./dead_end { is_dead_end }
 import ./fruit { Basket }
+import ./game { Game }
 import ./market { Market }
 import ./values { Values }
 
@@ -36,7 +37,9 @@ pub type Visit {
   claim every i in 0..@boats.traders.size {
     @boats.traders[i].wealth() >= @market.opening.traders[i].wealth()
   }
+  claim @day >= 1
   claim (@stage == :filled) == @boats.hold.covers(@market.list)
+  claim if @stage == :stranded { is_dead_end(@boats, @market.list) }
 
 // The rules of play. They say all that a move does, so only one visit can follow from another.
 pub spec fn follows(before: Visit, move: Move, after: Visit) -> Bool {
@@ -95,15 +98,25 @@ spec fn is_next_day(before: Visit, after: Visit) -> Bool {
 pub fn Visit.new(take market: Market) -> Visit { Visit { boats: market.opening, market } }
 
 pub fn Visit.replay(take market: Market, moves: [Move]) -> Visit {
+  claim any game: Game {
+    game.is_played(market, moves) and game.visits[moves.size] == result
+  }
+
   var visit = Visit(market)
-  for move in moves {
+  spec var visits: [Visit] = [visit]
+  for turn, move in moves {
+    invariant Game { visits }.is_played(old market, moves[..turn]) and visits[turn] == visit
+
     match move {
       :offer(offer) => visit.make_offer(offer)
       :give_up => visit.give_up()
       :next_day => visit.begin_next_day()
     }
+
+    spec visits += [visit]
   }
 
+  prove Game { visits }.is_played(old market, moves)
   visit
 }
 
@@ -138,8 +151,6 @@ fn Visit.make_offer(edit self, offer: Offer) {
   } else {
     @boats == old @boats
   }
-
-  claim if @stage == :stranded and old @stage != :stranded { is_dead_end(@boats, @market.list) }
 
   if @obstacle(offer) is not none { return }
   is_yes = @boats.trade(offer)
