@@ -3,7 +3,7 @@ import json { Json }
 import ./boats { Boats, Offer, is_reshuffle, is_swap }
 import ./chart { Answer, Chart, fits }
 import ./dead_end { is_dead_end }
-import ./fruit { Basket }
+import ./fruit { Basket, Fruit }
 import ./game { Game }
 import ./market { Market }
 import ./values { Values }
@@ -37,9 +37,19 @@ pub type Visit {
   claim every i in 0..@boats.traders.size {
     @boats.traders[i].wealth() >= @market.opening.traders[i].wealth()
   }
-  claim @day >= 1
+  // A yes is binding. The player's fruit is what they came with, changed by each of today's yeses.
+  claim every fruit: Fruit {
+    @boats.hold.count(fruit)
+      == @market.opening.hold.count(fruit) + @log.sum(entry => entry.gain_on(@day, fruit))
+  }
+  claim @day >= 1 and every entry in @log { entry.day <= @day }
   claim (@stage == :filled) == @boats.hold.covers(@market.list)
   claim if @stage == :stranded { is_dead_end(@boats, @market.list) }
+
+spec fn Entry.gain_on(self, day: Int, fruit: Fruit) -> Int {
+  if not @is_yes or @day != day { return 0 }
+  @offer.swap.get.count(fruit) - @offer.swap.give.count(fruit)
+}
 
 // The rules of play. They say all that a move does, so only one visit can follow from another.
 pub spec fn follows(before: Visit, move: Move, after: Visit) -> Bool {
@@ -189,8 +199,26 @@ pub fn Visit.can_begin_next_day(self) -> Bool {
 pub fn Visit.offers_today(self) -> List<Entry> { @log.filter(entry => entry.day == @day) }
 
 pub fn Visit.answers_from(self, trader: Int) -> List<Answer> {
+  claim result.size == @log.count(entry => entry.offer.to == trader)
+  claim every answer: Answer {
+    result.has(answer) == any entry in @log {
+      entry.offer == Offer { to: trader, swap: answer.swap } and entry.is_yes == answer.is_yes
+    }
+  }
+
   entries = @log.filter(entry => entry.offer.to == trader)
   entries.map(entry => Answer { swap: entry.offer.swap, is_yes: entry.is_yes })
+}
+
+// A trader's chart goes by all of their answers, from every day, and by nobody else's.
+pub fn Visit.chart_of(self, trader: Int) -> Chart {
+  claim every values: Values {
+    result.possible.has(values) == every entry in @log {
+      entry.offer.to != trader or values.accepts(entry.offer.swap) == entry.is_yes
+    }
+  }
+
+  Chart(@answers_from(trader))
 }
 
 // A trader's real values stay secret until the player has won or given up.
@@ -201,5 +229,5 @@ pub fn Visit.revealed_values(self, trader: Int) -> Values? {
 // However the game has gone, a trader's real values are still on their chart.
 pub proof fn chart_keeps_the_truth(visit: Visit, trader: Int) {
   require 0 <= trader < visit.boats.traders.size
-  claim Chart(visit.answers_from(trader)).possible.has(visit.boats.traders[trader].values)
+  claim visit.chart_of(trader).possible.has(visit.boats.traders[trader].values)
 }

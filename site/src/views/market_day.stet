@@ -5,7 +5,6 @@ import ../cast
 import ../progress
 import ../rules/boats { Offer }
 import ../rules/builder { Number }
-import ../rules/chart { Chart }
 import ../rules/draft
 import ../rules/fruit { Basket }
 import ../rules/score
@@ -25,7 +24,7 @@ pub view MarketDay(number: Number) {
   live market = builder.build(number)
   live visit = Visit.replay(@market, progress.journal.moves_at(number))
   live people = List.filled_by(@market.opening.traders.size, boat => cast.person(number, boat))
-  live charts = List.filled_by(@people.size, trader => Chart(@visit.answers_from(trader)))
+  live charts = List.filled_by(@people.size, trader => @visit.chart_of(trader))
   live offer = Offer {
     to: @chosen,
     swap: draft.within(@picked, @visit.boats.hold, @visit.boats.traders[@chosen].stock),
