@@ -1,5 +1,5 @@
 // Each offer moves the sun, and the time at which the list is filled decides the stars.
-import ./visit { Visit }
+import ./visit { Solution, Visit }
 
 pub type Stars = Int where 0 <= it <= 3
 pub type Hour = dawn | morning | afternoon | dusk | night
@@ -36,9 +36,9 @@ pub fn stars_earned(visit: Visit) -> Stars {
 }
 
 // Adds up what the traders have gained today, each by their own values.
-pub fn overpaid(visit: Visit) -> Int {
+pub fn overpaid(visit: Visit, solution: Solution) -> Int {
   visit.offers_today().filter(entry => entry.is_yes).sum(entry => {
-    values = visit.boats.traders[entry.offer.to].values
+    values = solution.values[entry.offer.to]
     values.worth(entry.offer.swap.give) - values.worth(entry.offer.swap.get)
   })
 }

@@ -19,6 +19,9 @@ pub data Entry { offer: Offer, is_yes: Bool, day: Int }
 // Why an offer can't be put to a trader at all.
 pub type Obstacle = day_is_over | nothing_given | nothing_asked | no_such_fruit | already_refused
 
+// `values` has each trader's, in the order of their boats.
+pub data Solution { values: List<Values>, route: List<Offer> }
+
 pub type Visit {
   pub readonly market: Market,
   pub readonly boats: Boats,
@@ -221,9 +224,17 @@ pub fn Visit.chart_of(self, trader: Int) -> Chart {
   Chart(@answers_from(trader))
 }
 
-// A trader's real values stay secret until the player has won or given up.
-pub fn Visit.revealed_values(self, trader: Int) -> Values? {
-  if @stage is :filled | :gave_up { @boats.traders[trader].values } else { none }
+// The real values and the route stay secret until the player has won or given up.
+pub fn Visit.solution(self) -> Solution? {
+  claim (result is none) == (@stage is :haggling | :stranded)
+  claim if result is some(solution) {
+    solution.route == @market.route
+      and solution.values.size == @boats.traders.size
+      and every i in 0..@boats.traders.size { solution.values[i] == @boats.traders[i].values }
+  }
+
+  if @stage is not :filled | :gave_up { return none }
+  Solution { values: @market.opening.traders.map(trader => trader.values), route: @market.route }
 }
 
 // However the game has gone, a trader's real values are still on their chart.

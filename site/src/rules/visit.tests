@@ -36,10 +36,10 @@ test "there's no new day while there's nothing to restore" {
 }
 
 test "values are revealed by winning or giving up, and not by a dead end" {
-  expect after([buy]).revealed_values(1) is none
-  expect after([ruinous]).revealed_values(1) is none
-  expect after([ruinous, :give_up]).revealed_values(1)?.mango == 10
-  expect after([buy, resell]).revealed_values(0)?.mango == 3
+  expect after([buy]).solution() is none
+  expect after([ruinous]).solution() is none
+  expect after([ruinous, :give_up]).solution()?.values[1].mango == 10
+  expect after([buy, resell]).solution()?.values[0].mango == 3
 }
 
 test "any moves at all can be replayed, as damaged storage might have them" (moves: List<Move>) {

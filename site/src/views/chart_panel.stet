@@ -3,7 +3,7 @@ import widgets/tabs
 import ../cast { Person }
 import ../rules/chart { Answer, Chart }
 import ../rules/values { Swap }
-import ../rules/visit { Visit }
+import ../rules/visit { Solution, Visit }
 import ./basket_view { SwapLine }
 import ./comparison { Comparison }
 import ./value_chart { ValueChart }
@@ -12,6 +12,7 @@ type Scope = one_trader | everyone
 
 pub view ChartPanel(
   visit: Visit,
+  solution: Solution?,
   people: List<Person>,
   charts: List<Chart>,
   chosen: Int,
@@ -20,7 +21,7 @@ pub view ChartPanel(
   var scope = Scope.one_trader
 
   live fruits = visit.market.unknown_fruits()
-  live truth = visit.revealed_values(chosen)
+  live truth = solution?.values[chosen]
 
   <section class="panel chart" aria-label="Chart">
     <header>

@@ -5,12 +5,18 @@ import ../progress
 import ../rules/builder { Number, last_number }
 import ../rules/score
 import ../rules/values { pineapple_value }
-import ../rules/visit { Move, Stage, Visit }
+import ../rules/visit { Move, Solution, Stage, Visit }
 import ./answer_key { AnswerKey }
 import ./day_clock { StarRow }
 import ./fraction { Fraction }
 
-pub view Ending(number: Number, visit: Visit, people: List<Person>, on.move: Move) {
+pub view Ending(
+  number: Number,
+  visit: Visit,
+  solution: Solution?,
+  people: List<Person>,
+  on.move: Move,
+) {
   action ask_to_replay() {
     skip if running
 
@@ -32,12 +38,17 @@ pub view Ending(number: Number, visit: Visit, people: List<Person>, on.move: Mov
     <h2 key={visit.stage} tabindex="-1" autofocus>{headline(visit.stage)}</h2>
     <p class="summary">
       match visit.stage {
-        :filled => <Reckoning offers={visit.offers_today().size} overpaid={score.overpaid(visit)}/>
+        :filled if solution is some(revealed) => <Reckoning
+          offers={visit.offers_today().size}
+          overpaid={score.overpaid(visit, revealed)}
+        />
         :stranded => "You've given away so much that no swaps can fill the list now. {tomorrow}"
         else => "{tomorrow}"
       }
     </p>
-    if visit.stage != :stranded { <AnswerKey visit={visit} people={people}/> }
+    if solution is some(revealed) {
+      <AnswerKey solution={revealed} people={people} fruits={visit.market.unknown_fruits()}/>
+    }
     <footer>
       if visit.stage == :stranded {
         <button on.click={on.move(:give_up)}>"Show the answer"</button>

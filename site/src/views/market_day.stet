@@ -23,6 +23,7 @@ pub view MarketDay(number: Number) {
 
   live market = builder.build(number)
   live visit = Visit.replay(@market, progress.journal.moves_at(number))
+  live solution = @visit.solution()
   live people = List.filled_by(@market.opening.traders.size, boat => cast.person(number, boat))
   live charts = List.filled_by(@people.size, trader => @visit.chart_of(trader))
   live offer = Offer {
@@ -69,10 +70,17 @@ pub view MarketDay(number: Number) {
         on.next_boat={row_to((@chosen + 1) % @people.size)}
       />
     } else {
-      <Ending number={number} visit={@visit} people={@people} on.move={leave(value)}/>
+      <Ending
+        number={number}
+        visit={@visit}
+        solution={@solution}
+        people={@people}
+        on.move={leave(value)}
+      />
     }
     <ChartPanel
       visit={@visit}
+      solution={@solution}
       people={@people}
       charts={@charts}
       chosen={@chosen}
