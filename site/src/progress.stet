@@ -1,9 +1,9 @@
-// The saved journal, and which market is open.
+// The saved journal, which market is open, and how the game there stands.
 import router
 import storage
 import ./rules/builder { Number }
 import ./rules/journal { Journal }
-import ./rules/visit { Move }
+import ./rules/visit { Move, Visit }
 
 live saved = storage.slot("pineapple-journal", Journal {})
 pub live journal = @saved.value
@@ -12,6 +12,13 @@ pub live journal = @saved.value
 var resumed = @journal.last_played
 
 pub live number: Number = addressed_number() else @resumed
+
+// These two hold the secrets, so they stay in this file.
+live open_market = builder.build(@number)
+live open_visit = Visit.replay(@open_market, @journal.moves_at(@number))
+
+pub live sight = @open_visit.sight()
+pub live solution = @open_visit.solution()
 
 fn addressed_number() -> Number? { Number.of(try router.query("market")?.to_int()) }
 

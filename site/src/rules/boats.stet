@@ -8,6 +8,9 @@ pub data Trader { values: Values, stock: Basket }
 // `hold` is the fruit in the player's boat.
 pub data Boats { hold: Basket, traders: List<Trader> }
 
+// The fruit in each boat, without anyone's values.
+pub data Cargo { hold: Basket, stocks: List<Basket> }
+
 // `to` is a position in the list of traders.
 pub data Offer { to: Int, swap: Swap }
 pub Offer is Json
@@ -19,6 +22,13 @@ pub spec fn Trader.wealth(self) -> Int {
 
 pub spec fn Boats.total(self, fruit: Fruit) -> Int {
   @hold.count(fruit) + @traders.sum(trader => trader.stock.count(fruit))
+}
+
+pub fn Boats.cargo(self) -> Cargo {
+  claim result.hold == @hold and result.stocks.size == @traders.size
+  claim every i in 0..@traders.size { result.stocks[i] == @traders[i].stock }
+
+  Cargo { hold: @hold, stocks: @traders.map(trader => trader.stock) }
 }
 
 // An offer can only be made with fruit that both sides really have.

@@ -1,4 +1,5 @@
 import ./helpers { fingerprint }
+import ./visit { Visit }
 
 // This follows a route with arithmetic of its own, and doesn't use the rules' code for a trade.
 fn left_over(market: Market) -> List<Int> {
@@ -25,14 +26,15 @@ test "every market's route visits each boat once, and fills the list with two pi
     boats = List.filled_by(market.opening.traders.size, i => i)
     expect market.route.map(offer => offer.to).sorted() == boats
     expect left_over(market) == [2, 0, 0, 0, 0]
-    expect market.list.kinds() == market.fruits()
+    expect market.list.kinds() == Visit(market).sight().fruits()
   }
 }
 
 test "the first twelve markets grow" {
   markets = List.filled_by(12, i => build(i + 1))
   expect markets.map(market => market.opening.traders.size) == [2, 2, 3, 3, 3, 3, 4, 4, 4, 4, 5, 5]
-  expect markets.map(market => market.fruits().size) == [3, 3, 3, 3, 4, 4, 4, 4, 5, 5, 5, 5]
+  expect markets.map(market => Visit(market).sight().fruits().size)
+    == [3, 3, 3, 3, 4, 4, 4, 4, 5, 5, 5, 5]
 }
 
 // Gives every part of a market.

@@ -18,5 +18,5 @@ pub fn Journal.forget(edit self, number: Number) { _ = @moves.swap_remove(number
 
 pub fn Journal.stars_at(self, number: Number) -> Stars {
   moves = @moves.get(number) else return 0
-  score.stars_earned(Visit.replay(builder.build(number), moves))
+  score.stars_earned(Visit.replay(builder.build(number), moves).sight())
 }

@@ -1,12 +1,12 @@
 // A market is a puzzle together with its solution.
 import ./boats { Boats, Offer, Trader }
-import ./fruit { Basket, Fruit }
+import ./fruit { Basket }
 
 // Other files can't build or change one, so there's no way to hold a market that can't be won.
 pub type Market {
-  pub readonly opening: Boats,
-  pub readonly list: Basket,
-  pub readonly route: List<Offer>,
+  internal readonly opening: Boats,
+  internal readonly list: Basket,
+  internal readonly route: List<Offer>,
 }
   claim @opening.hold == Basket { counts: [10, 0, 0, 0, 0] }
   claim not @opening.hold.covers(@list)
@@ -34,13 +34,3 @@ pub fn Market.checked(
   if starting_hold.covers(list) or not fills(opening, route, list) { return none }
   Market { opening, list, route }
 }
-
-// The kinds of fruit that anyone here has.
-pub fn Market.fruits(self) -> List<Fruit> {
-  var all = @opening.hold
-  for trader in @opening.traders { all = all.plus(trader.stock) }
-  all.kinds()
-}
-
-// The fruits whose values have to be found out, which is all but the yardstick.
-pub fn Market.unknown_fruits(self) -> List<Fruit> { @fruits().filter(fruit => fruit != :pineapple) }

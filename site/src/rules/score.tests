@@ -1,15 +1,15 @@
 import ./helpers { offer, small_market }
-import ./visit { Move }
+import ./visit { Move, Visit }
 
 test "with two traders, noon comes after 12 offers and sunset after 24" {
-  visit = Visit(small_market())
-  expect [1, 12, 13, 24, 25].map(offers => stars_for(visit, offers)) == [3, 3, 2, 2, 1]
+  sight = Visit(small_market()).sight()
+  expect [1, 12, 13, 24, 25].map(offers => stars_for(sight, offers)) == [3, 3, 2, 2, 1]
 }
 
 test "stars are only earned by a full list, and a later day earns just one" {
   route = small_market().route.map(step => Move.offer(step))
   false_start: List<Move> = [:offer(offer(0, 1, :pineapple, 1, :mango)), :next_day]
-  expect stars_earned(Visit.replay(small_market(), route[..1])) == 0
-  expect stars_earned(Visit.replay(small_market(), route)) == 3
-  expect stars_earned(Visit.replay(small_market(), false_start + route)) == 1
+  expect stars_earned(Visit.replay(small_market(), route[..1]).sight()) == 0
+  expect stars_earned(Visit.replay(small_market(), route).sight()) == 3
+  expect stars_earned(Visit.replay(small_market(), false_start + route).sight()) == 1
 }

@@ -1,33 +1,26 @@
 // One player's dealings with one market, from arriving to going home.
 import json { Json }
 import ./boats { Boats, Offer, is_reshuffle, is_swap }
-import ./chart { Answer, Chart, fits }
 import ./dead_end { is_dead_end }
 import ./fruit { Basket, Fruit }
 import ./game { Game }
 import ./market { Market }
+import ./sight { Entry, Sight, Stage }
 import ./values { Values }
 
 // A game is saved as its moves, so that whatever is in storage has to pass through the rules.
 pub type Move = offer(Offer) | give_up | next_day
 pub Move is Json
 
-pub type Stage = haggling | filled | stranded | gave_up
-
-pub data Entry { offer: Offer, is_yes: Bool, day: Int }
-
-// Why an offer can't be put to a trader at all.
-pub type Obstacle = day_is_over | nothing_given | nothing_asked | no_such_fruit | already_refused
-
 // `values` has each trader's, in the order of their boats.
 pub data Solution { values: List<Values>, route: List<Offer> }
 
 pub type Visit {
-  pub readonly market: Market,
-  pub readonly boats: Boats,
-  pub readonly log: List<Entry> = [],
-  pub readonly day: Int = 1,
-  pub readonly stage: Stage = :haggling,
+  internal readonly market: Market,
+  internal readonly boats: Boats,
+  internal readonly log: List<Entry> = [],
+  internal readonly day: Int = 1,
+  internal readonly stage: Stage = :haggling,
 }
   // Fruit is never created or lost, and nobody's values change.
   claim is_reshuffle(@market.opening, @boats)
@@ -43,15 +36,15 @@ pub type Visit {
   // A yes is binding. The player's fruit is what they came with, changed by each of today's yeses.
   claim every fruit: Fruit {
     @boats.hold.count(fruit)
-      == @market.opening.hold.count(fruit) + @log.sum(entry => entry.gain_on(@day, fruit))
+      == @market.opening.hold.count(fruit) + @log.sum(entry => gain(entry, @day, fruit))
   }
   claim @day >= 1 and every entry in @log { entry.day <= @day }
   claim (@stage == :filled) == @boats.hold.covers(@market.list)
   claim if @stage == :stranded { is_dead_end(@boats, @market.list) }
 
-spec fn Entry.gain_on(self, day: Int, fruit: Fruit) -> Int {
-  if not @is_yes or @day != day { return 0 }
-  @offer.swap.get.count(fruit) - @offer.swap.give.count(fruit)
+spec fn gain(entry: Entry, day: Int, fruit: Fruit) -> Int {
+  if not entry.is_yes or entry.day != day { return 0 }
+  entry.offer.swap.get.count(fruit) - entry.offer.swap.give.count(fruit)
 }
 
 // The rules of play. They say all that a move does, so only one visit can follow from another.
@@ -133,30 +126,10 @@ pub fn Visit.replay(take market: Market, moves: [Move]) -> Visit {
   visit
 }
 
-pub fn Visit.obstacle(self, offer: Offer) -> Obstacle? {
-  claim (result is none) == @can_put(offer)
-
-  // While the day lasts, nothing stands in the way of a real swap that the trader would accept.
-  spec is_real = @boats.allows(offer)
-    and offer.swap.give != Basket {}
-    and offer.swap.get != Basket {}
-  claim if @stage == :haggling and is_real and @boats.traders[offer.to].values.accepts(offer.swap) {
-    result is none
-  }
-
-  if @stage != :haggling { return :day_is_over }
-  if offer.swap.give.is_empty() { return :nothing_given }
-  if offer.swap.get.is_empty() { return :nothing_asked }
-  if not @boats.allows(offer) { return :no_such_fruit }
-  if @log.any(entry => entry.offer == offer and not entry.is_yes) { return :already_refused }
-  none
-}
-
 fn Visit.make_offer(edit self, offer: Offer) {
   claim follows(old self, :offer(offer), self)
 
-  spec is_accepted =
-    old (@obstacle(offer) is none and @boats.traders[offer.to].values.accepts(offer.swap))
+  spec is_accepted = old (@can_put(offer) and @boats.traders[offer.to].values.accepts(offer.swap))
 
   // A yes is binding, and anything else is free.
   claim if is_accepted {
@@ -165,7 +138,7 @@ fn Visit.make_offer(edit self, offer: Offer) {
     @boats == old @boats
   }
 
-  if @obstacle(offer) is not none { return }
+  if @sight().obstacle(offer) is not none { return }
   is_yes = @boats.trade(offer)
   @log.push(Entry { offer, is_yes, day: @day })
   if @boats.hold.covers(@market.list) {
@@ -185,43 +158,25 @@ fn Visit.give_up(edit self) {
 fn Visit.begin_next_day(edit self) {
   claim follows(old self, :next_day, self)
 
-  if not @can_begin_next_day() { return }
+  if not @sight().can_begin_next_day() { return }
   @boats = @market.opening
   @day += 1
   @stage = :haggling
 }
 
-pub fn Visit.can_begin_next_day(self) -> Bool {
-  match @stage {
-    :haggling => @boats != @market.opening
-    :filled => false
-    :stranded | :gave_up => true
+pub fn Visit.sight(self) -> Sight {
+  claim result.list == @market.list and result.log == @log
+  claim result.opening == @market.opening.cargo() and result.cargo == @boats.cargo()
+  claim result.day == @day and result.stage == @stage
+
+  Sight {
+    list: @market.list,
+    opening: @market.opening.cargo(),
+    cargo: @boats.cargo(),
+    log: @log,
+    day: @day,
+    stage: @stage,
   }
-}
-
-pub fn Visit.offers_today(self) -> List<Entry> { @log.filter(entry => entry.day == @day) }
-
-pub fn Visit.answers_from(self, trader: Int) -> List<Answer> {
-  claim result.size == @log.count(entry => entry.offer.to == trader)
-  claim every answer: Answer {
-    result.has(answer) == any entry in @log {
-      entry.offer == Offer { to: trader, swap: answer.swap } and entry.is_yes == answer.is_yes
-    }
-  }
-
-  entries = @log.filter(entry => entry.offer.to == trader)
-  entries.map(entry => Answer { swap: entry.offer.swap, is_yes: entry.is_yes })
-}
-
-// A trader's chart goes by all of their answers, from every day, and by nobody else's.
-pub fn Visit.chart_of(self, trader: Int) -> Chart {
-  claim every values: Values {
-    result.possible.has(values) == every entry in @log {
-      entry.offer.to != trader or values.accepts(entry.offer.swap) == entry.is_yes
-    }
-  }
-
-  Chart(@answers_from(trader))
 }
 
 // The real values and the route stay secret until the player has won or given up.
@@ -240,5 +195,19 @@ pub fn Visit.solution(self) -> Solution? {
 // However the game has gone, a trader's real values are still on their chart.
 pub proof fn chart_keeps_the_truth(visit: Visit, trader: Int) {
   require 0 <= trader < visit.boats.traders.size
-  claim visit.chart_of(trader).possible.has(visit.boats.traders[trader].values)
+  claim visit.sight().chart_of(trader).possible.has(visit.boats.traders[trader].values)
+}
+
+// The buttons go by the sight, and allow just what the rules of play do.
+pub proof fn sight_allows_what_the_rules_do(visit: Visit, offer: Offer) {
+  claim (visit.sight().obstacle(offer) is none) == visit.can_put(offer)
+  claim visit.sight().can_begin_next_day() == visit.can_start_over()
+}
+
+// While the day lasts, nothing stands in the way of a real swap that the trader would accept.
+pub proof fn no_fair_swap_is_blocked(visit: Visit, offer: Offer) {
+  require visit.stage == :haggling and visit.boats.allows(offer)
+  require offer.swap.give != Basket {} and offer.swap.get != Basket {}
+  require visit.boats.traders[offer.to].values.accepts(offer.swap)
+  claim visit.sight().obstacle(offer) is none
 }

@@ -1,3 +1,4 @@
+import ./chart { Answer }
 import ./fruit { Fruit }
 import ./helpers { offer, small_market }
 
@@ -18,17 +19,17 @@ test "filling the list ends the visit for good" {
 test "a refused offer is only counted once" { expect after([stingy, stingy]).log.size == 1 }
 
 test "both baskets need some fruit that's really there" {
-  expect after([]).obstacle(offer(0, 0, :pineapple, 1, :mango)) == :nothing_given
-  expect after([]).obstacle(offer(0, 1, :pineapple, 0, :mango)) == :nothing_asked
-  expect after([]).obstacle(offer(0, 1, :pineapple, 1, :lime)) == :no_such_fruit
+  expect after([]).sight().obstacle(offer(0, 0, :pineapple, 1, :mango)) == :nothing_given
+  expect after([]).sight().obstacle(offer(0, 1, :pineapple, 0, :mango)) == :nothing_asked
+  expect after([]).sight().obstacle(offer(0, 1, :pineapple, 1, :lime)) == :no_such_fruit
 }
 
 test "a new day restores the fruit and keeps the answers" {
   expect after([stingy, ruinous]).stage == :stranded
   visit = after([stingy, ruinous, :next_day])
   expect visit.day == 2 and visit.stage == :haggling and visit.boats == small_market().opening
-  expect visit.offers_today().is_empty()
-  expect visit.answers_from(0).size == 2 and visit.answers_from(1).is_empty()
+  expect visit.sight().offers_today().is_empty()
+  expect visit.sight().answers_from(0).size == 2 and visit.sight().answers_from(1).is_empty()
 }
 
 test "there's no new day while there's nothing to restore" {
@@ -63,7 +64,7 @@ test "a trader's answers are the offers made to them, in order" (tries: List<Try
       attempt.gotten,
       one_of(stock, attempt.get),
     )
-    if to == 1 and visit.obstacle(made) is none {
+    if to == 1 and visit.sight().obstacle(made) is none {
       expected.push(Answer {
         swap: made.swap,
         is_yes: to_second(made.swap.give) >= to_second(made.swap.get),
@@ -73,7 +74,7 @@ test "a trader's answers are the offers made to them, in order" (tries: List<Try
     visit.make_offer(made)
   }
 
-  expect visit.answers_from(1) == expected
+  expect visit.sight().answers_from(1) == expected
 }
 
 fn to_second(basket: Basket) -> Int {

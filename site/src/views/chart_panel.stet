@@ -3,7 +3,8 @@ import widgets/tabs
 import ../cast { Person }
 import ../rules/chart { Answer, Chart }
 import ../rules/values { Swap }
-import ../rules/visit { Solution, Visit }
+import ../rules/sight { Sight }
+import ../rules/visit { Solution }
 import ./basket_view { SwapLine }
 import ./comparison { Comparison }
 import ./value_chart { ValueChart }
@@ -11,7 +12,7 @@ import ./value_chart { ValueChart }
 type Scope = one_trader | everyone
 
 pub view ChartPanel(
-  visit: Visit,
+  sight: Sight,
   solution: Solution?,
   people: List<Person>,
   charts: List<Chart>,
@@ -20,7 +21,7 @@ pub view ChartPanel(
 ) {
   var scope = Scope.one_trader
 
-  live fruits = visit.market.unknown_fruits()
+  live fruits = sight.unknown_fruits()
   live truth = solution?.values[chosen]
 
   <section class="panel chart" aria-label="Chart">
@@ -45,7 +46,7 @@ pub view ChartPanel(
       } else {
         <ValueChart chart={charts[chosen]} fruits={@fruits} weighed={weighed} truth={@truth}/>
         <Legend is_weighing={weighed is not none} is_revealed={@truth is not none}/>
-        <Answers person={people[chosen]} answers={visit.answers_from(chosen)}/>
+        <Answers person={people[chosen]} answers={sight.answers_from(chosen)}/>
       }
     </tabs.Panel>
   </section>

@@ -1,15 +1,15 @@
 // How much of the day has gone, and how many stars are still to be had.
 import ../rules/score { Stars }
-import ../rules/visit { Visit }
+import ../rules/sight { Sight }
 
-pub view DayClock(visit: Visit) {
-  live made = visit.offers_today().size
+pub view DayClock(sight: Sight) {
+  live made = sight.offers_today().size
 
   <div class="clock">
-    <h3>"Day {visit.day} · {@made.with_noun("offer", "offers")}"</h3>
-    if visit.stage == :haggling {
-      <StarRow stars={score.stars_for(visit, @made + 1)}/>
-      <p>{deadline(visit, @made)}</p>
+    <h3>"Day {sight.day} · {@made.with_noun("offer", "offers")}"</h3>
+    if sight.stage == :haggling {
+      <StarRow stars={score.stars_for(sight, @made + 1)}/>
+      <p>{deadline(sight, @made)}</p>
     }
   </div>
 }
@@ -26,11 +26,11 @@ pub view StarRow(stars: Stars) {
   </svg>
 }
 
-fn deadline(visit: Visit, made: Int) -> Text {
-  if visit.day > 1 { return "You've been here before, so take your time." }
-  match score.stars_for(visit, made + 1) {
-    3 => "Finish by noon, {offers_off(score.noon(visit) - made)}."
-    2 => "Finish by sunset, {offers_off(score.sunset(visit) - made)}."
+fn deadline(sight: Sight, made: Int) -> Text {
+  if sight.day > 1 { return "You've been here before, so take your time." }
+  match score.stars_for(sight, made + 1) {
+    3 => "Finish by noon, {offers_off(score.noon(sight) - made)}."
+    2 => "Finish by sunset, {offers_off(score.sunset(sight) - made)}."
     else => "The traders stay all night, so take your time."
   }
 }

@@ -5,14 +5,15 @@ import ../progress
 import ../rules/builder { Number, last_number }
 import ../rules/score
 import ../rules/values { pineapple_value }
-import ../rules/visit { Move, Solution, Stage, Visit }
+import ../rules/sight { Sight, Stage }
+import ../rules/visit { Move, Solution }
 import ./answer_key { AnswerKey }
 import ./day_clock { StarRow }
 import ./fraction { Fraction }
 
 pub view Ending(
   number: Number,
-  visit: Visit,
+  sight: Sight,
   solution: Solution?,
   people: List<Person>,
   on.move: Move,
@@ -32,28 +33,28 @@ pub view Ending(
   }
 
   <section class="panel ending" aria-label="End of the day">
-    if visit.stage == :filled {
-      <div class="prize"><StarRow stars={score.stars_earned(visit)}/></div>
+    if sight.stage == :filled {
+      <div class="prize"><StarRow stars={score.stars_earned(sight)}/></div>
     }
-    <h2 key={visit.stage} tabindex="-1" autofocus>{headline(visit.stage)}</h2>
+    <h2 key={sight.stage} tabindex="-1" autofocus>{headline(sight.stage)}</h2>
     <p class="summary">
-      match visit.stage {
+      match sight.stage {
         :filled if solution is some(revealed) => <Reckoning
-          offers={visit.offers_today().size}
-          overpaid={score.overpaid(visit, revealed)}
+          offers={sight.offers_today().size}
+          overpaid={score.overpaid(sight, revealed)}
         />
         :stranded => "You've given away so much that no swaps can fill the list now. {tomorrow}"
         else => "{tomorrow}"
       }
     </p>
     if solution is some(revealed) {
-      <AnswerKey solution={revealed} people={people} fruits={visit.market.unknown_fruits()}/>
+      <AnswerKey solution={revealed} people={people} fruits={sight.unknown_fruits()}/>
     }
     <footer>
-      if visit.stage == :stranded {
+      if sight.stage == :stranded {
         <button on.click={on.move(:give_up)}>"Show the answer"</button>
       }
-      if visit.stage == :filled {
+      if sight.stage == :filled {
         <button on.click={ask_to_replay()}>"Play it afresh"</button>
         <a class="button primary" href="?market={number % last_number + 1}">
           "Row to the next market"

@@ -1,12 +1,13 @@
 // The shopping list, the time of day, and the ways to stop.
 import widgets/dialog
-import ../rules/visit { Move, Visit }
+import ../rules/sight { Sight }
+import ../rules/visit { Move }
 import ./coach { Coach }
 import ./day_clock { DayClock }
 import ./ending { tomorrow }
 import ./shopping_list { ShoppingList }
 
-pub view ErrandPanel(visit: Visit, is_first_market: Bool, on.move: Move) {
+pub view ErrandPanel(sight: Sight, is_first_market: Bool, on.move: Move) {
   action ask_first(question: Text, accept: Text, move: Move) {
     skip if running
 
@@ -16,14 +17,14 @@ pub view ErrandPanel(visit: Visit, is_first_market: Bool, on.move: Move) {
   }
 
   <section class="panel" aria-label="Your errand">
-    <ShoppingList list={visit.market.list} hold={visit.boats.hold}/>
-    <DayClock visit={visit}/>
-    if visit.stage == :haggling {
-      if is_first_market and visit.day == 1 { <Coach visit={visit}/> }
+    <ShoppingList list={sight.list} hold={sight.cargo.hold}/>
+    <DayClock sight={sight}/>
+    if sight.stage == :haggling {
+      if is_first_market and sight.day == 1 { <Coach sight={sight}/> }
       <footer>
         <button
           class="small"
-          disabled={not visit.can_begin_next_day()}
+          disabled={not sight.can_begin_next_day()}
           on.click={ask_first("Start over tomorrow?", "Come back tomorrow", :next_day)}
         >
           "Start over"

@@ -9,7 +9,7 @@ import ../rules/draft
 import ../rules/fruit { Basket }
 import ../rules/score
 import ../rules/values { Swap }
-import ../rules/visit { Move, Visit }
+import ../rules/visit { Move }
 import ./chart_panel { ChartPanel }
 import ./ending { Ending }
 import ./errand_panel { ErrandPanel }
@@ -21,18 +21,16 @@ pub view MarketDay(number: Number) {
   var chosen = 0
   var picked = Swap {}
 
-  live market = builder.build(number)
-  live visit = Visit.replay(@market, progress.journal.moves_at(number))
-  live solution = @visit.solution()
-  live people = List.filled_by(@market.opening.traders.size, boat => cast.person(number, boat))
-  live charts = List.filled_by(@people.size, trader => @visit.chart_of(trader))
+  live sight = progress.sight
+  live people = List.filled_by(@sight.cargo.stocks.size, boat => cast.person(number, boat))
+  live charts = List.filled_by(@people.size, trader => @sight.chart_of(trader))
   live offer = Offer {
     to: @chosen,
-    swap: draft.within(@picked, @visit.boats.hold, @visit.boats.traders[@chosen].stock),
+    swap: draft.within(@picked, @sight.cargo.hold, @sight.cargo.stocks[@chosen]),
   }
 
   // The chart only looks ahead once there's fruit in both baskets.
-  live weighed: Swap? = if @visit.obstacle(@offer) is none { @offer.swap } else { none }
+  live weighed: Swap? = if @sight.obstacle(@offer) is none { @offer.swap } else { none }
 
   // The player's basket comes along to the next boat, but the trader's stays behind.
   fn row_to(trader: Int) {
@@ -43,7 +41,7 @@ pub view MarketDay(number: Number) {
   // A refused offer stays in the baskets, to be sweetened.
   fn make_offer() {
     progress.record(number, :offer(@offer))
-    if @visit.log.last()?.is_yes == true { @picked = Swap {} }
+    if @sight.log.last()?.is_yes == true { @picked = Swap {} }
   }
 
   fn leave(move: Move) {
@@ -51,17 +49,17 @@ pub view MarketDay(number: Number) {
     @picked = Swap {}
   }
 
-  <div class="scene {score.hour(@visit).name}">
-    <Sky daylight_used={score.daylight_used(@visit)}/>
+  <div class="scene {score.hour(@sight).name}">
+    <Sky daylight_used={score.daylight_used(@sight)}/>
     <Riverbank/>
     <Masthead number={number}/>
-    <Moorings visit={@visit} people={@people} chosen={@chosen} on.choose={row_to(value)}/>
+    <Moorings sight={@sight} people={@people} chosen={@chosen} on.choose={row_to(value)}/>
   </div>
   <div class="deck" tabindex="-1">
-    <ErrandPanel visit={@visit} is_first_market={number == 1} on.move={leave(value)}/>
-    if @visit.stage == :haggling {
+    <ErrandPanel sight={@sight} is_first_market={number == 1} on.move={leave(value)}/>
+    if @sight.stage == :haggling {
       <OfferPanel
-        visit={@visit}
+        sight={@sight}
         person={@people[@chosen]}
         chart={@charts[@chosen]}
         offer={@offer}
@@ -72,15 +70,15 @@ pub view MarketDay(number: Number) {
     } else {
       <Ending
         number={number}
-        visit={@visit}
-        solution={@solution}
+        sight={@sight}
+        solution={progress.solution}
         people={@people}
         on.move={leave(value)}
       />
     }
     <ChartPanel
-      visit={@visit}
-      solution={@solution}
+      sight={@sight}
+      solution={progress.solution}
       people={@people}
       charts={@charts}
       chosen={@chosen}

@@ -2,19 +2,19 @@
 import ../art/boat_art { BoatArt, Mood }
 import ../art/toss { Toss }
 import ../cast { Person }
-import ../rules/visit { Entry, Visit }
+import ../rules/sight { Entry, Sight }
 import ./basket_view { BasketLine }
 
-pub view Moorings(visit: Visit, people: List<Person>, chosen: Int, on.choose: Int) {
-  live latest = visit.offers_today().last()
+pub view Moorings(sight: Sight, people: List<Person>, chosen: Int, on.choose: Int) {
+  live latest = sight.offers_today().last()
 
   <div class="moorings" role="group" aria-label="Boats" style.--berths={people.size + 1}>
     <div class="berth yours">
-      <BoatArt cargo={visit.boats.hold} shirt="#fff4dc" skin="#d9a070" mood={:waiting}/>
-      <span class="tag"><b>"You"</b> <BasketLine basket={visit.boats.hold}/></span>
+      <BoatArt cargo={sight.cargo.hold} shirt="#fff4dc" skin="#d9a070" mood={:waiting}/>
+      <span class="tag"><b>"You"</b> <BasketLine basket={sight.cargo.hold}/></span>
     </div>
     for i, person in people key i {
-      stock = visit.boats.traders[i].stock
+      stock = sight.cargo.stocks[i]
       <button
         class="plain berth"
         style.--berth={i + 1}
@@ -25,8 +25,8 @@ pub view Moorings(visit: Visit, people: List<Person>, chosen: Int, on.choose: In
       >
         <BoatArt cargo={stock} shirt={person.shirt} skin={person.skin} mood={mood(@latest, i)}/>
         if @latest is some(entry) and entry.offer.to == i {
-          <Bubble key={visit.log.size} person={person} is_yes={entry.is_yes}/>
-          if entry.is_yes { <Toss key={visit.log.size} swap={entry.offer.swap}/> }
+          <Bubble key={sight.log.size} person={person} is_yes={entry.is_yes}/>
+          if entry.is_yes { <Toss key={sight.log.size} swap={entry.offer.swap}/> }
         }
         <span class="tag" id="stock-{i}"><b>{person.title}</b> <BasketLine basket={stock}/></span>
       </button>

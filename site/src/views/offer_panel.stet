@@ -5,12 +5,12 @@ import ../rules/boats { Offer }
 import ../rules/chart { Chart }
 import ../rules/reading { Forecast }
 import ../rules/values { Swap }
-import ../rules/visit { Obstacle, Visit }
+import ../rules/sight { Obstacle, Sight }
 import ./scales { Scales }
 import ./tray { Tray }
 
 pub view OfferPanel(
-  visit: Visit,
+  sight: Sight,
   person: Person,
   chart: Chart,
   offer: Offer,
@@ -18,8 +18,8 @@ pub view OfferPanel(
   on.offer,
   on.next_boat,
 ) {
-  live obstacle = visit.obstacle(offer)
-  live latest = visit.offers_today().last()
+  live obstacle = sight.obstacle(offer)
+  live latest = sight.offers_today().last()
   live has_just_agreed = @latest is some(entry) and entry.is_yes and entry.offer.to == offer.to
 
   <section class="panel offer" aria-label="Your offer">
@@ -38,11 +38,11 @@ pub view OfferPanel(
       </button>
     </header>
     <div class="trays">
-      <Tray swap={offer.swap} side={:give} supply={visit.boats.hold} on.pick={on.pick(value)}/>
+      <Tray swap={offer.swap} side={:give} supply={sight.cargo.hold} on.pick={on.pick(value)}/>
       <Tray
         swap={offer.swap}
         side={:get}
-        supply={visit.boats.traders[offer.to].stock}
+        supply={sight.cargo.stocks[offer.to]}
         on.pick={on.pick(value)}
       />
     </div>
