@@ -199,8 +199,11 @@ pub proof fn chart_keeps_the_truth(visit: Visit, trader: Int) {
 }
 
 // The buttons go by the sight, and allow just what the rules of play do.
-pub proof fn sight_allows_what_the_rules_do(visit: Visit, offer: Offer) {
-  claim (visit.sight().obstacle(offer) is none) == visit.can_put(offer)
+pub proof fn sight_allows_what_the_rules_do(visit: Visit) {
+  claim every offer: Offer {
+    (visit.sight().obstacle(offer) is none) == visit.can_put(offer)
+  }
+
   claim visit.sight().can_begin_next_day() == visit.can_start_over()
 }
 
