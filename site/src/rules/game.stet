@@ -2,6 +2,7 @@
 import ./boats { Boats }
 import ./dead_end { is_history, no_way_out }
 import ./market { Market }
+import ./score
 import ./visit { Move, Visit, follows }
 
 // The visit on arriving, and then after each move.
@@ -44,6 +45,15 @@ pub proof fn nothing_is_undone(
   claim if then.stage == :gave_up { now.stage == :gave_up or now.day > 1 }
 
   if later > earlier { nothing_is_undone(market, moves, game, earlier, later - 1) }
+}
+
+// Nobody can look at the solution, and then play it for more than one star.
+pub proof fn looking_costs_stars(market: Market, moves: [Move], game: Game, turn: Int) {
+  require game.is_played(market, moves) and 0 <= turn <= moves.size
+  require game.visits[turn].solution() is not none and game.visits[turn].stage != :filled
+  claim score.stars_earned(game.visits[moves.size].sight()) <= 1
+
+  nothing_is_undone(market, moves, game, turn, moves.size)
 }
 
 // However a player came to be stranded, no trades from there could fill their list.

@@ -33,6 +33,11 @@ pub fn stars_for(sight: Sight, offers: Int) -> Stars {
 pub fn stars_earned(sight: Sight) -> Stars {
   claim (result > 0) == sight.cargo.hold.covers(sight.list)
 
+  spec offers = sight.log.count(entry => entry.day == sight.day)
+  spec is_first_day_win = sight.stage == :filled and sight.day <= 1
+  claim (result == 3) == (is_first_day_win and offers <= noon(sight))
+  claim (result >= 2) == (is_first_day_win and offers <= 2 * noon(sight))
+
   if sight.stage == :filled { stars_for(sight, sight.offers_today().size) } else { 0 }
 }
 

@@ -1,9 +1,15 @@
+import ./builder
 import ./helpers { offer, small_market }
 import ./visit { Move, Visit }
 
 test "with two traders, noon comes after 12 offers and sunset after 24" {
   sight = Visit(small_market()).sight()
   expect [1, 12, 13, 24, 25].map(offers => stars_for(sight, offers)) == [3, 3, 2, 2, 1]
+}
+
+test "each extra trader makes the morning longer" {
+  mornings = [1, 3, 7, 11].map(number => noon(Visit(builder.build(number)).sight()))
+  expect mornings == [12, 20, 30, 42]
 }
 
 test "stars are only earned by a full list, and a later day earns just one" {
