@@ -9,6 +9,9 @@ const config = site.Config { base: "./" }
 // A market's stars and chart are only wiped after the player has agreed to that.
 claim before progress.forget(_) { dialog.confirm returned true }
 
+// Nothing else writes to the journal, so nothing else can take back a move.
+claim never uses Storage.set except [progress.record, progress.forget]
+
 view Page() {
   <main class="light">
     <FruitShapes/>

@@ -67,6 +67,17 @@ test "playing afresh asks first, and then wipes the chart" {
   expect cargo(tab, 0) == "10 pineapples" and tab.count(css(".cross")) == 0
 }
 
+test "a question that's left open can't wipe a game that another tab has begun since" {
+  (first, second) = (open_tab("/"), open_tab("/"))
+  win(first)
+  first.click("Play it afresh")
+  second.click("Play it afresh")
+  second.click("Wipe them")
+  offer(second, "Arun", "1 pineapple", "1 coconut")
+  first.click("Wipe them")
+  expect cargo(second, 0) == "9 pineapples and 1 coconut"
+}
+
 // These are games as the first release saved them, so don't edit them to suit the code. Each market
 // on the map is won by its route: 1 after eleven refusals, 2 after giving up, and 12 after a dead
 // end.
