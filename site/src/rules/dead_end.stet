@@ -99,11 +99,12 @@ proof fn reach_never_grows(before: Boats, after: Boats, to: Int, prices: Prices)
   require is_exchange(before, after, to)
   claim reach(after, prices) <= reach(before, prices)
 
-  // The two boats' fruit costs the same in all, and the part that the trader must keep can only
-  // grow.
+  // The two boats' fruit costs the same in all.
   (was, now) = (before.traders[to], after.traders[to])
   prove exact_cost(after.hold, prices) + exact_cost(now.stock, prices)
     == exact_cost(before.hold, prices) + exact_cost(was.stock, prices)
+
+  // The part that the trader must keep can only grow.
   prove rate(now.values, prices) * now.wealth() >= rate(was.values, prices) * was.wealth()
 }
 

@@ -37,6 +37,8 @@ pub fn runs(chart: Chart, fruit: Fruit) -> List<Span> {
   var found = List<Span>()
   for done, value in scale {
     invariant every run in found { run.low <= run.high <= done }
+
+    // So far, the runs have just the values that aren't crossed off.
     invariant every earlier in 1..=done {
       (any run in found { run.low <= earlier <= run.high }) == (row[earlier - 1] > 0)
     }

@@ -56,6 +56,7 @@ proof fn one_move_tells_no_more(
   require ours.sight() == theirs.sight() and were_told_the_same(our_next, their_next)
   claim our_next.sight() == their_next.sight()
 
+  // The sight settles whether a move is allowed, and the offer settles which fruit a yes moves.
   sight_allows_what_the_rules_do(ours)
   sight_allows_what_the_rules_do(theirs)
   if move is :offer(offer)
@@ -63,11 +64,6 @@ proof fn one_move_tells_no_more(
       and is_swap(theirs.boats, offer, their_next.boats) {
     swaps_look_alike(offer, ours.boats, our_next.boats, theirs.boats, their_next.boats)
   }
-
-  prove our_next.log.size == their_next.log.size
-  prove our_next.log == their_next.log
-  prove our_next.boats.cargo() == their_next.boats.cargo()
-  prove our_next.stage == their_next.stage
 }
 
 proof fn swaps_look_alike(
