@@ -3,10 +3,11 @@ import router
 import storage
 import ./rules/builder { Number }
 import ./rules/journal { Journal }
+import ./rules/score { Stars }
 import ./rules/visit { Move, Visit }
 
 live saved = storage.slot("pineapple-journal", Journal {})
-pub live journal = @saved.value
+live journal = @saved.value
 
 // This is read once, so that playing in another tab doesn't move this one.
 var resumed = @journal.last_played
@@ -21,6 +22,8 @@ pub live sight = @open_visit.sight()
 pub live solution = @open_visit.solution()
 
 fn addressed_number() -> Number? { Number.of(try router.query("market")?.to_int()) }
+
+pub fn stars_at(market: Number) -> Stars { @journal.stars_at(market) }
 
 pub fn record(market: Number, move: Move) { @saved.change(it => it.record(market, move)) }
 

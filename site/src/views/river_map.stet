@@ -44,6 +44,6 @@ view Stop(number: Number, on.go) {
   >
     <b>"{number}"</b>
     <span>{cast.place(number)}</span>
-    <StarRow stars={progress.journal.stars_at(number)}/>
+    <StarRow stars={progress.stars_at(number)}/>
   </a>
 }
