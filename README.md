@@ -15,23 +15,56 @@ It's written in Stet, whose pages are experimental. It needs Node 22.15 or later
 
 ## The rules that it keeps
 
-These are **proved** of the code in site/src/rules, for every call that returns.
+### Proved
 
+These are proved of the code in site/src/rules, for any market and any list of moves, as long as the calls return. That none panics is only tested.
+
+Trading:
+
+- Replaying a saved game plays each of its moves, in order, by rules that allow just one outcome. They're written out as `follows` in visit.stet.
 - Fruit moves in whole pieces, no boat has less than none, and the total of each fruit never changes.
 - A trader's values never change, and every answer comes from them.
 - While the day lasts, a swap of fruit that both sides have is accepted exactly when it leaves the trader no worse off. A yes moves just the two baskets, and a no moves nothing.
-- A chart crosses off a value exactly when no set of values that has it fits the answers that the chart is given. A trader's real values are never crossed off. That the chart is given all of their answers is only tested.
-- "A sure yes", "a sure no" and the range under each basket hold for everything that's left on the chart. That the range is no wider than it need be is only tested.
-- The game is won exactly when your boat holds the whole list.
-- If the page says that the list is out of reach, no trades could fill it. The reverse doesn't hold, so you can be stuck without being told.
+- A yes is binding. Your fruit is always what you came with, changed by each of today's yeses.
+- The game is won exactly when your boat holds the whole list, and no later move changes it.
+- If the day ends because the list is out of reach, no trades could fill it. The reverse doesn't hold, so you can be stuck without being told.
+- Giving up moves no fruit. A new day brings back the opening stock, and keeps every answer.
 
-This is **checked each time that a market is built,** and it's proved that no market gets past the check: you start with ten pineapples and an unfilled list, and the market has a route of accepted trades that fills it.
+The chart:
 
-These are **only tested.**
+- Every answer is logged, and stays in the log. A trader's chart goes by all of their answers, and by nobody else's.
+- It crosses off a value exactly when no set of values that has it fits those answers, so the real values are never crossed off. The ranges in the Everyone tab hold just the values that are left.
+- An offer is "a sure yes" exactly when everything that's left on the chart accepts it, and "a sure no" exactly when nothing does. Otherwise its percentage is from 1 to 99, and less than a point away from the share that accepts.
+- The range under a basket runs from the least that it could be worth to the most.
+
+Secrets:
+
+- The values and the route are given out exactly when you've won or given up.
+- The rest of what you're shown of a game is a `Sight`. Take two markets with the same stock and list, and any values and routes. The same moves give the same sight in both, until an answer differs or only one of them declares a dead end. This starts from the stock and the list, which do hint at the values.
+
+Stars and saved games:
+
+- A win on the first day earns three stars by noon, two by sunset and one after that. A win on a later day earns one, so nobody who has given up can get more from that game.
+- Recording a move adds it to the end of that market's game. Only a game that's been won can be wiped. Neither touches another market's.
+
+No proof covers what a view draws, or whether it passes the rules the right trader and baskets. One is about the page itself: it only wipes a game after you've said yes in a dialog. That assumes that pages behave as Stet's model of them says.
+
+### Checked by the compiler
+
+- No view can build a market, replay moves or read the secrets in either. The views get a game from progress.stet, as its sight, its solution and its stars. The lines that see to this are in package.stet.
+- The page only writes to storage to record a move or to wipe a game.
+
+### Checked at run time
+
+Each time that a market is built, it's checked that you start with ten pineapples and an unfilled list, and that the market has a route of accepted trades that fills it. It's proved that no market gets past this check.
+
+### Only tested
 
 - Each of the 999 numbers does give a market, whose route leaves two pineapples to spare.
-- The number of stars, the percentages, the bars' heights, the ranges in the Everyone tab, and the total overpaid.
-- What the page draws and says, its controls, and saving, including from two tabs and with damaged storage.
+- Saved games keep their meaning. One fingerprint covers the values, stock, list and route of all 999 markets. Another covers the dead-end search in each, but only after overpaying at a stop on the route. The page also opens games that the first release saved, for all twelve markets on the map.
+- A chart holds each set of values just once, so that they count equally in its bars and percentages.
+- The order of a trader's answers, the reason given for an offer that can't be made, the number of offers before noon, and the total overpaid.
+- What the page draws and says, its controls, and its use of the browser's storage, including from two tabs and when that's damaged.
 
 The number of offers that fit before noon was chosen by judgment, and hasn't been tried on players.
 
@@ -42,11 +75,12 @@ The number of offers that fit before noon was chosen by judgment, and hasn't bee
 - Both baskets need some fruit, and an offer that a trader has refused can't be put to them again.
 - The page ends the day when it finds that the list is out of reach. That's the one thing that it tells you during play which doesn't come from the answers.
 - There's no undo. You can come back tomorrow to the opening stock and keep your chart, but that earns one star at most.
+- A market that you've won can be wiped and played afresh, for any number of stars.
 
 ## The code
 
-- site/src/rules has the game, with no vars or views. Start with boats.stet, chart.stet and visit.stet.
-- site/src/progress.stet saves each game as its moves, which are replayed through the rules. So a change to builder.stet or to the search in dead_end.stet can change what saved games mean, and a test watches for that.
+- site/src/rules has the game, with no vars or views. Start with boats.stet, chart.stet and visit.stet. sight.stet is what the views get, and game.stet and secrecy.stet have the proofs about whole games.
+- site/src/progress.stet saves each game as its moves, which are replayed through the rules. So a change to builder.stet or to the search in dead_end.stet can change what saved games mean, and the fingerprints in their tests watch for that.
 - site/src/views has the screens, and site/src/art has the drawings.
 
 The page uses Stet's look, dialogs, tabs and icons. It leaves out extra/data_table, since its lists are a few lines of pictures with nothing to sort or search. It leaves out toasts too, since an answer belongs beside its trader and should stay until the next offer.
