@@ -78,6 +78,33 @@ test "a question that's left open can't wipe a game that another tab has begun s
   expect cargo(second, 0) == "9 pineapples and 1 coconut"
 }
 
+test "a question that's left open can't wipe a better win that another tab has had since" {
+  (first, second) = (open_tab("/"), open_tab("/"))
+  offer(first, "Arun", "9 pineapples", "1 coconut")
+  first.click("Come back tomorrow")
+  win(first)
+  first.click("Play it afresh")
+  second.click("Play it afresh")
+  second.click("Wipe them")
+  win(second)
+  first.click("Wipe them")
+  expect second.count(css(".prize .lit")) == 3
+}
+
+test "a question that's left open can't end a day that another tab has begun since" {
+  (ask, agree) = each(("Give up", "Show the answer"), ("Start over", "Come back tomorrow"))
+  (first, second) = (open_tab("/"), open_tab("/"))
+  offer(first, "Arun", "4 pineapples", "8 coconuts")
+  first.click(ask)
+  offer(second, "Mali", "5 coconuts", "10 limes")
+  second.click("Play it afresh")
+  second.click("Wipe them")
+  offer(second, "Arun", "1 pineapple", "2 coconuts")
+  first.click(agree)
+  expect cargo(second, 0) == "9 pineapples and 2 coconuts"
+  expect second.count(css(".clock .lit")) == 3
+}
+
 // These are games as the first release saved them, so don't edit them to suit the code. Each market
 // on the map is won by its route: 1 after eleven refusals, 2 after giving up, and 12 after a dead
 // end.
