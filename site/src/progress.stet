@@ -2,7 +2,7 @@
 import router
 import storage
 import ./rules/builder { Number }
-import ./rules/journal { Journal }
+import ./rules/journal { Bookmark, Journal }
 import ./rules/score { Stars }
 import ./rules/visit { Move, Visit }
 
@@ -20,11 +20,12 @@ live open_visit = Visit.replay(@open_market, @journal.moves_at(@number))
 
 pub live sight = @open_visit.sight()
 pub live solution = @open_visit.solution()
+pub live bookmark = @journal.bookmark(@number)
 
 fn addressed_number() -> Number? { Number.of(try router.query("market")?.to_int()) }
 
 pub fn stars_at(market: Number) -> Stars { @journal.stars_at(market) }
 
-pub fn record(market: Number, move: Move) { @saved.change(it => it.record(market, move)) }
+pub fn record(seen: Bookmark, move: Move) { @saved.change(it => it.record(seen, move)) }
 
-pub fn forget(market: Number) { @saved.change(it => it.forget(market)) }
+pub fn forget(seen: Bookmark) { @saved.change(it => it.forget(seen)) }

@@ -9,21 +9,40 @@ pub Journal is Json
 
 pub fn Journal.moves_at(self, number: Number) -> List<Move> { @moves.get(number) else [] }
 
-pub fn Journal.record(edit self, number: Number, move: Move) {
-  claim @moves_at(number) == old @moves_at(number) + [move]
-  claim keeps_other_games(old self, self, number)
+// A game as it stood when the player looked at it. Another tab may play on while this one is still
+// asking a question, so every change has to say which game it was meant for.
+pub type Bookmark { number: Number, moves: List<Move> }
 
-  @moves.get_or_insert(number, []).push(move)
-  @last_played = number
+pub fn Journal.bookmark(self, number: Number) -> Bookmark {
+  claim result.number == number and result.moves == @moves_at(number)
+
+  Bookmark { number, moves: @moves_at(number) }
 }
 
-// Only a game that's been won can be wiped. The page can't see to that by hiding its button, since
-// another tab may begin a new game while this one is still asking.
-pub fn Journal.forget(edit self, number: Number) {
-  claim if old @stars_at(number) > 0 { not @moves.has(number) } else { identical(self, old self) }
-  claim keeps_other_games(old self, self, number)
+pub fn Journal.record(edit self, seen: Bookmark, move: Move) {
+  claim if old @moves_at(seen.number) == seen.moves {
+    @moves_at(seen.number) == seen.moves + [move]
+  } else {
+    identical(self, old self)
+  }
 
-  if @stars_at(number) > 0 { _ = @moves.swap_remove(number) }
+  claim keeps_other_games(old self, self, seen.number)
+
+  @moves.get_or_insert(seen.number, []).push(move)
+  @last_played = seen.number
+}
+
+// Only the game that the player saw can be wiped, and only if it's been won.
+pub fn Journal.forget(edit self, seen: Bookmark) {
+  claim if old (@moves_at(seen.number) == seen.moves and @stars_at(seen.number) > 0) {
+    not @moves.has(seen.number)
+  } else {
+    identical(self, old self)
+  }
+
+  claim keeps_other_games(old self, self, seen.number)
+
+  if @stars_at(seen.number) > 0 { _ = @moves.swap_remove(seen.number) }
 }
 
 spec fn keeps_other_games(before: Journal, after: Journal, number: Number) -> Bool {

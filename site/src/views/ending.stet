@@ -21,6 +21,7 @@ pub view Ending(
   action ask_to_replay() {
     skip if running
 
+    seen = progress.bookmark
     detail = "This market's stars and chart will be wiped."
     if await dialog.confirm(
       "Play it afresh?",
@@ -28,7 +29,7 @@ pub view Ending(
       accept: "Wipe them",
       is_destructive: true,
     ) {
-      progress.forget(number)
+      progress.forget(seen)
     }
   }
 

@@ -1,5 +1,6 @@
 // The shopping list, the time of day, and the ways to stop.
 import widgets/dialog
+import ../progress
 import ../rules/sight { Sight }
 import ../rules/visit { Move }
 import ./coach { Coach }
@@ -7,12 +8,14 @@ import ./day_clock { DayClock }
 import ./ending { tomorrow }
 import ./shopping_list { ShoppingList }
 
-pub view ErrandPanel(sight: Sight, is_first_market: Bool, on.move: Move) {
+pub view ErrandPanel(sight: Sight, is_first_market: Bool, on.leave) {
   action ask_first(question: Text, accept: Text, move: Move) {
     skip if running
 
+    seen = progress.bookmark
     if await dialog.confirm(question, detail: tomorrow, accept: accept, decline: "Keep trading") {
-      await on.move(move)
+      progress.record(seen, move)
+      await on.leave()
     }
   }
 

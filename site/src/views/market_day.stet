@@ -40,12 +40,12 @@ pub view MarketDay(number: Number) {
 
   // A refused offer stays in the baskets, to be sweetened.
   fn make_offer() {
-    progress.record(number, :offer(@offer))
+    progress.record(progress.bookmark, :offer(@offer))
     if @sight.log.last()?.is_yes == true { @picked = Swap {} }
   }
 
   fn leave(move: Move) {
-    progress.record(number, move)
+    progress.record(progress.bookmark, move)
     @picked = Swap {}
   }
 
@@ -56,7 +56,7 @@ pub view MarketDay(number: Number) {
     <Moorings sight={@sight} people={@people} chosen={@chosen} on.choose={row_to(value)}/>
   </div>
   <div class="deck" tabindex="-1">
-    <ErrandPanel sight={@sight} is_first_market={number == 1} on.move={leave(value)}/>
+    <ErrandPanel sight={@sight} is_first_market={number == 1} on.leave={@picked = Swap {}}/>
     if @sight.stage == :haggling {
       <OfferPanel
         sight={@sight}
