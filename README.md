@@ -46,6 +46,7 @@ Stars and saved games:
 
 - A win on the first day earns three stars by noon, two by sunset and one after that. A win on a later day earns one, so nobody who has given up can get more from that game.
 - Recording a move adds it to the end of that market's game. Only a game that's been won can be wiped. Neither touches another market's.
+- Both take a bookmark of the game, and do nothing if it has changed since, as it may have in another tab. That the page takes the bookmark before it asks you a question is only tested.
 
 No proof covers what a view draws, or whether it passes the rules the right trader and baskets. One is about the page itself: it only wipes a game after you've said yes in a dialog. That assumes that pages behave as Stet's model of them says.
 

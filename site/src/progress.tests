@@ -105,6 +105,17 @@ test "a question that's left open can't end a day that another tab has begun sin
   expect second.count(css(".clock .lit")) == 3
 }
 
+test "a tab that has missed a move catches up, and doesn't trade on what it was showing" {
+  (elsewhere, tab) = (open_tab("/", browser: "other"), open_tab("/"))
+  offer(elsewhere, "Arun", "2 pineapples", "4 coconuts")
+  missed = elsewhere.stored(:local, "pineapple-journal")
+  tab.store(:local, "pineapple-journal", missed, is_heard: false)
+  offer(tab, "Arun", "1 pineapple", "2 coconuts")
+  expect cargo(tab, 0) == "8 pineapples and 4 coconuts"
+  offer(tab, "Arun", "1 pineapple", "2 coconuts")
+  expect cargo(tab, 0) == "7 pineapples and 6 coconuts"
+}
+
 // These are games as the first release saved them, so don't edit them to suit the code. Each market
 // on the map is won by its route: 1 after eleven refusals, 2 after giving up, and 12 after a dead
 // end.

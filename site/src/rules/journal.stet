@@ -28,6 +28,7 @@ pub fn Journal.record(edit self, seen: Bookmark, move: Move) {
 
   claim keeps_other_games(old self, self, seen.number)
 
+  if @moves_at(seen.number) != seen.moves { return }
   @moves.get_or_insert(seen.number, []).push(move)
   @last_played = seen.number
 }
@@ -42,6 +43,7 @@ pub fn Journal.forget(edit self, seen: Bookmark) {
 
   claim keeps_other_games(old self, self, seen.number)
 
+  if @moves_at(seen.number) != seen.moves { return }
   if @stars_at(seen.number) > 0 { _ = @moves.swap_remove(seen.number) }
 }
 
