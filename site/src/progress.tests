@@ -13,6 +13,16 @@ test "a reload doesn't undo a trade or lose the chart" {
   expect tab.name_of(css(".chart-row.coconut")) == "coconut: 1–6"
 }
 
+// A browser that's killed can lose its last minute of writes to :local, which here is all of them.
+test "a crash doesn't take back a yes or a win" {
+  tab = open_tab("/")
+  win(tab)
+  for key in tab.stored_keys(:local) { tab.store(:local, key, none, is_heard: false) }
+  tab.reload()
+  expect cargo(tab, 0) == "6 pineapples, 3 coconuts and 10 limes"
+  expect tab.count(css(".prize .lit")) == 3
+}
+
 test "each market keeps its own game, and the page opens at the last one played" {
   tab = open_tab("/")
   win(tab)
