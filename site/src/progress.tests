@@ -1,4 +1,4 @@
-import test_tabs { css, open_tab }
+import test_tabs { BrowserTab, css, open_tab }
 import ./helpers { cargo, fill_baskets, offer, win }
 
 with test_tabs
@@ -14,13 +14,44 @@ test "a reload doesn't undo a trade or lose the chart" {
 }
 
 // A browser that's killed can lose its last minute of writes to :local, which here is all of them.
+fn crash(tab: BrowserTab) {
+  for key in tab.stored_keys(:local) { tab.store(:local, key, none, is_heard: false) }
+  tab.reload()
+}
+
 test "a crash doesn't take back a yes or a win" {
   tab = open_tab("/")
   win(tab)
-  for key in tab.stored_keys(:local) { tab.store(:local, key, none, is_heard: false) }
-  tab.reload()
+  crash(tab)
   expect cargo(tab, 0) == "6 pineapples, 3 coconuts and 10 limes"
   expect tab.count(css(".prize .lit")) == 3
+}
+
+type Deed = be_refused | trade | be_stranded | give_up | come_back | win | wipe | trade_afresh
+
+fn carry_out(tab: BrowserTab, deed: Deed) {
+  match deed {
+    :be_refused => offer(tab, "Mali", "1 pineapple", "3 limes")
+    :trade | :trade_afresh => offer(tab, "Mali", "1 pineapple", "1 lime")
+    :be_stranded => offer(tab, "Arun", "9 pineapples", "1 coconut")
+    :give_up => tab.click("Show the answer")
+    :come_back => tab.click("Come back tomorrow")
+    :win => win(tab)
+    :wipe => {
+      tab.click("Play it afresh")
+      tab.click("Wipe them")
+    }
+  }
+}
+
+test "whatever the player has just done, a crash loses no more than a reload" {
+  set_time_limit(120s)
+  tab = open_tab("/")
+  for deed in Deed.all[..each(1..=Deed.all.size)] { carry_out(tab, deed) }
+  tab.reload()
+  before = tab.screen()
+  crash(tab)
+  expect tab.screen() == before
 }
 
 test "each market keeps its own game, and the page opens at the last one played" {
