@@ -65,7 +65,7 @@ Each time that a market is built, it's checked that you start with ten pineapple
 - Saved games keep their meaning. One fingerprint covers the values, stock, list and route of all 999 markets. Another covers the dead-end search in each, but only after overpaying at a stop on the route. The page also opens games that the first release saved, for all twelve markets on the map.
 - A chart holds each set of values just once, so that they count equally in its bars and percentages.
 - The order of a trader's answers, the reason given for an offer that can't be made, the number of offers before noon, and the total overpaid.
-- What the page draws and says, its controls, and its use of the browser's storage, including from two tabs and when that's damaged.
+- What the page draws and says, its controls, and its use of the browser's storage, including from two tabs, after a crash and when that's damaged.
 
 The number of offers that fit before noon was chosen by judgment, and hasn't been tried on players.
 

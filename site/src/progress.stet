@@ -6,7 +6,10 @@ import ./rules/journal { Bookmark, Journal }
 import ./rules/score { Stars }
 import ./rules/visit { Move, Visit }
 
-live saved = storage.slot("pineapple-journal", Journal {})
+// Earlier releases saved in :local, where a crash can lose a minute of play. Their games come along
+// with the first move that's made here.
+live earlier = storage.slot("pineapple-journal", Journal {})
+live saved = storage.slot("pineapple-journal", @earlier.value, area: :unsent)
 live journal = @saved.value
 
 // This is read once, so that playing in another tab doesn't move this one.

@@ -1,4 +1,4 @@
-import test_tabs { BrowserTab, css, open_tab }
+import test_tabs { BrowserTab, TabStorageArea, css, open_tab }
 import ./helpers { cargo, fill_baskets, offer, win }
 
 with test_tabs
@@ -83,9 +83,10 @@ test "a saved move can't conjure fruit" {
   tab = open_tab("/")
   swap = `{"give":{"counts":[COUNT,0,0,0,0]},"get":{"counts":[0,0,1,0,0]}}`
   text = `{"moves":[[1,[{"offer":{"to":1,"swap":` + swap + `}}]]]}`
-  tab.store(:local, "pineapple-journal", text.replace("COUNT", "1"))
+  area = each(TabStorageArea.local, TabStorageArea.unsent)
+  tab.store(area, "pineapple-journal", text.replace("COUNT", "1"))
   expect cargo(tab, 0) == "9 pineapples and 1 coconut"
-  tab.store(:local, "pineapple-journal", text.replace("COUNT", each("11", "-1", "1.5")))
+  tab.store(area, "pineapple-journal", text.replace("COUNT", each("11", "-1", "1.5")))
   tab.reload()
   expect cargo(tab, 0) == "10 pineapples"
 }
@@ -149,8 +150,8 @@ test "a question that's left open can't end a day that another tab has begun sin
 test "a tab that has missed a move catches up, and doesn't trade on what it was showing" {
   (elsewhere, tab) = (open_tab("/", browser: "other"), open_tab("/"))
   offer(elsewhere, "Arun", "2 pineapples", "4 coconuts")
-  missed = elsewhere.stored(:local, "pineapple-journal")
-  tab.store(:local, "pineapple-journal", missed, is_heard: false)
+  missed = elsewhere.stored(:unsent, "pineapple-journal")
+  tab.store(:unsent, "pineapple-journal", missed, is_heard: false)
   offer(tab, "Arun", "1 pineapple", "2 coconuts")
   expect cargo(tab, 0) == "8 pineapples and 4 coconuts"
   offer(tab, "Arun", "1 pineapple", "2 coconuts")
@@ -173,9 +174,26 @@ test "games that the first release saved still mean the same" {
   expect tab.texts(css(".answers b")) == ["Yes", "Yes"]
 
   tab.click("Market 12: The Delta")
-  stars = List.filled_by(12, i => tab.count(css("nav a[href$='={i + 1}'] .lit")))
-  expect stars == [2, 1, 3, 3, 3, 3, 3, 3, 3, 3, 3, 1]
+  expect stars_on_the_map(tab) == [2, 1, 3, 3, 3, 3, 3, 3, 3, 3, 3, 1]
 
   tab.visit("/?market=999")
   expect tab.is_visible("The traders tell all")
+}
+
+test "the first release's games are kept when play goes on, and one that's wiped stays wiped" {
+  tab = open_tab("/?market=1")
+  tab.store(:local, "pineapple-journal", saved_games.utf8_lossy())
+  tab.reload()
+  tab.click("Play it afresh")
+  tab.click("Wipe them")
+  offer(tab, "Arun", "1 pineapple", "2 coconuts")
+  if each(false, true) { crash(tab) } else { tab.reload() }
+  expect cargo(tab, 0) == "9 pineapples and 2 coconuts"
+
+  tab.click("Market 1: Heron Creek")
+  expect stars_on_the_map(tab) == [0, 1, 3, 3, 3, 3, 3, 3, 3, 3, 3, 1]
+}
+
+fn stars_on_the_map(tab: BrowserTab) -> List<Int> {
+  List.filled_by(12, i => tab.count(css("nav a[href$='={i + 1}'] .lit")))
 }
