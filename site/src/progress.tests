@@ -1,4 +1,4 @@
-import test_tabs { BrowserTab, TabStorageArea, css, open_tab }
+import test_tabs { BrowserTab, TabStorageArea, css, open_tab, role }
 import ./helpers { cargo, fill_baskets, offer, win }
 
 with test_tabs
@@ -196,4 +196,13 @@ test "the first release's games are kept when play goes on, and one that's wiped
 
 fn stars_on_the_map(tab: BrowserTab) -> List<Int> {
   List.filled_by(12, i => tab.count(css("nav a[href$='={i + 1}'] .lit")))
+}
+
+const warning = "Your saved games couldn't be read, so your stars and charts may be missing."
+
+test "the player is told when one bad move has made every game unreadable" {
+  tab = open_tab("/")
+  tab.store(:unsent, "pineapple-journal", saved_games.utf8_lossy().replace("give_up", "shrug"))
+  tab.reload()
+  expect tab.texts(role(:alert)) == [warning]
 }
