@@ -206,3 +206,21 @@ test "the player is told when one bad move has made every game unreadable" {
   tab.reload()
   expect tab.texts(role(:alert)) == [warning]
 }
+
+test "however the journal is damaged, that's said, and playing on doesn't destroy it" {
+  set_time_limit(120s)
+  sound = `{"moves":[[2,["give_up"]]],"last_played":1}`
+  damaged =
+    each(sound.replace("}", ""), sound.replace("[2,", "[1000,"), sound.replace(`"give_up"`, "7"))
+
+  area = each(TabStorageArea.local, TabStorageArea.unsent)
+  tab = open_tab("/")
+  tab.store(area, "pineapple-journal", sound)
+  expect not tab.is_visible(warning)
+  tab.store(area, "pineapple-journal", damaged)
+  expect tab.is_visible(warning)
+
+  offer(tab, "Arun", "1 pineapple", "2 coconuts")
+  expect not tab.is_visible(warning) and cargo(tab, 0) == "9 pineapples and 2 coconuts"
+  expect tab.stored_keys(area).any(key => tab.stored(area, key) == damaged)
+}
