@@ -15,6 +15,11 @@ claim never uses Storage.set except [progress.record, progress.forget]
 view Page() {
   <main class="light">
     <FruitShapes/>
+    if progress.is_unreadable {
+      <div class="alert warning" role="alert">
+        "Your saved games couldn't be read, so your stars and charts may be missing."
+      </div>
+    }
     <MarketDay key={progress.number} number={progress.number}/>
     <dialog.ConfirmDialog/>
   </main>

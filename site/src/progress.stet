@@ -12,6 +12,8 @@ live earlier = storage.slot("pineapple-journal", Journal {})
 live saved = storage.slot("pineapple-journal", @earlier.value, area: :unsent)
 live journal = @saved.value
 
+pub live is_unreadable = @saved.is_unreadable or (@saved.found is none and @earlier.is_unreadable)
+
 // This is read once, so that playing in another tab doesn't move this one.
 var resumed = @journal.last_played
 
