@@ -1,4 +1,5 @@
 import test_tabs { BrowserTab, css, open_tab }
+import ../helpers
 
 with test_tabs
 
@@ -14,4 +15,19 @@ test "in a short window, a keyboard player can see how much they're giving" {
   tab.press("tab")
   expect tab.is_focused("Give more pineapples")
   expect not is_under_the_footer(tab, css(".give output"))
+}
+
+test "whatever the window's shape, no control that Tab reaches is under the footer" {
+  set_time_limit(120s)
+  (width, height) = each((720, 600), (844, 390), (1280, 500))
+  tab = open_tab("/?market=12")
+  helpers.offer(tab, "Noor", "3 pineapples", "8 mangoes")
+  helpers.offer(tab, "Arun", "6 mangoes", "9 coconuts")
+  tab.resize(width, height)
+  tab.focus("How to play")
+  tab.focus("Trade with Bao")
+  while not tab.is_focused("Make the offer") {
+    expect not is_under_the_footer(tab, css(":focus"))
+    tab.press("tab")
+  }
 }
