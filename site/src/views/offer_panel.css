@@ -16,6 +16,9 @@ footer {
   background: var(--paper);
 }
 
+/* Whatever gets the focus is scrolled clear of the footer. */
+header button, .trays :global(button) { scroll-margin-bottom: 6rem }
+
 footer button { flex: none; min-height: 2.75rem; padding-inline: 1.25rem; font-size: 1rem; font-weight: 700 }
 .outlook { flex: 1; margin: 0; color: var(--faded); line-height: 1.3 }
 b { color: var(--ink) }
