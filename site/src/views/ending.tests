@@ -71,3 +71,13 @@ test "starting over needs a trade to take back, and empties the baskets" {
   tab.click("Come back tomorrow")
   expect cargo(tab, 0) == "10 pineapples" and tab.count(css(".picked")) == 0
 }
+
+test "starting over leaves the focus on its button, which then does nothing" {
+  tab = open_tab("/")
+  offer(tab, "Arun", "1 pineapple", "1 coconut")
+  tab.press_in("Start over", "enter")
+  tab.press_in("Come back tomorrow", "enter")
+  expect tab.is_focused("Start over")
+  tab.press("enter")
+  expect tab.count(css("dialog")) == 0
+}
