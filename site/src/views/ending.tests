@@ -1,5 +1,5 @@
-import test_tabs { css, open_tab }
-import ../helpers { cargo, offer, win }
+import test_tabs { BrowserTab, css, open_tab }
+import ../helpers { cargo, fill_baskets, offer, win }
 
 with test_tabs
 
@@ -80,4 +80,25 @@ test "starting over leaves the focus on its button, which then does nothing" {
   expect tab.is_focused("Start over")
   tab.press("enter")
   expect tab.count(css("dialog")) == 0
+}
+
+test "something has the focus after each way of ending or beginning a day" {
+  set_time_limit(120s)
+  tab = open_tab("/")
+  offer(tab, "Arun", "1 pineapple", "1 coconut")
+  press_keeping_focus(tab, ["Start over", "Keep trading", "Start over", "Come back tomorrow"])
+  press_keeping_focus(tab, ["Give up", "Show the answer", "Come back tomorrow"])
+  fill_baskets(tab, "Arun", "9 pineapples", "1 coconut")
+  press_keeping_focus(tab, ["Make the offer", "Show the answer", "Come back tomorrow"])
+  win(tab)
+  press_keeping_focus(tab, ["Play it afresh", "Wipe them"])
+  win(tab)
+  press_keeping_focus(tab, ["Row to the next market"])
+}
+
+fn press_keeping_focus(tab: BrowserTab, buttons: [Str]) {
+  for button in buttons {
+    tab.press_in(button, "enter")
+    expect tab.count(css("main:focus, main :focus")) == 1
+  }
 }
