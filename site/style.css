@@ -20,7 +20,7 @@
   --no-bar: #f3a183;
 }
 
-main { min-height: 100dvh; background: var(--river); color: var(--ink) }
+main { min-height: 100dvh; background: var(--river); color: var(--ink); outline: none }
 
 .fruit-icon { width: 1.5em; height: 1.5em; flex: none; vertical-align: middle }
 

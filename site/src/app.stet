@@ -13,7 +13,8 @@ claim before progress.forget(_) { dialog.confirm returned true }
 claim never uses Storage.set except [progress.record, progress.forget]
 
 view Page() {
-  <main class="light">
+  // This takes the focus when the market that had it is left.
+  <main class="light" tabindex="-1">
     <FruitShapes/>
     if progress.is_unreadable {
       <div class="alert warning" role="alert">

@@ -19,6 +19,12 @@ pub view ErrandPanel(sight: Sight, is_first_market: Bool, on.leave) {
     }
   }
 
+  // Its button is never really disabled, since it would lose the focus.
+  fn ask_to_start_over() {
+    if not sight.can_begin_next_day() { return }
+    ask_first("Start over tomorrow?", "Come back tomorrow", :next_day)
+  }
+
   <section class="panel" aria-label="Your errand">
     <ShoppingList list={sight.list} hold={sight.cargo.hold}/>
     <DayClock sight={sight}/>
@@ -27,8 +33,8 @@ pub view ErrandPanel(sight: Sight, is_first_market: Bool, on.leave) {
       <footer>
         <button
           class="small"
-          disabled={not sight.can_begin_next_day()}
-          on.click={ask_first("Start over tomorrow?", "Come back tomorrow", :next_day)}
+          aria-disabled={not sight.can_begin_next_day()}
+          on.click={ask_to_start_over()}
         >
           "Start over"
         </button>
