@@ -47,6 +47,15 @@ test "a refused offer costs no fruit, and stays in the baskets to be sweetened" 
   expect cargo(tab, 0) == "9 pineapples and 2 coconuts"
 }
 
+// A screen reader only reads out a status that has changed.
+test "a screen reader hears the answer when a trade is repeated" {
+  tab = open_tab("/")
+  offer(tab, "Arun", "1 pineapple", "2 coconuts")
+  first = tab.texts(css("#reply"))
+  offer(tab, "Arun", "1 pineapple", "2 coconuts")
+  expect tab.texts(css("#reply")) != first
+}
+
 test "a basket can mix fruits" {
   tab = open_tab("/")
   fill_baskets(tab, "Arun", "1 pineapple", "2 coconuts")
