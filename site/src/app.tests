@@ -56,6 +56,17 @@ test "a screen reader hears the answer when a trade is repeated" {
   expect tab.texts(css("#reply")) != first
 }
 
+test "the status gives each answer with its offer's number, whatever came before" {
+  set_time_limit(120s)
+  tab = open_tab("/")
+  for number in 1..=3 {
+    (verb, wanted) = each(("took", 2), ("refused", 2 + number))
+    offer(tab, "Arun", "1 pineapple", "{wanted} coconuts")
+    expect tab.texts(css("#reply"))
+      == ["Offer {number}: Arun {verb} 1 pineapple for {wanted} coconuts."]
+  }
+}
+
 test "a basket can mix fruits" {
   tab = open_tab("/")
   fill_baskets(tab, "Arun", "1 pineapple", "2 coconuts")
