@@ -18,7 +18,7 @@ test "an accepted offer moves the fruit, and the list follows" {
   expect tab.texts(css(".shopping small")) == ["6 spare", "need 3", "need 10"]
 
   offer(tab, "Arun", "2 pineapples", "3 coconuts")
-  expect tab.texts(css("#reply")) == ["Arun took 2 pineapples for 3 coconuts."]
+  expect tab.texts(css("#reply")) == ["Offer 1: Arun took 2 pineapples for 3 coconuts."]
   expect tab.texts(css(".berth:nth-child(3) .bubble")) == ["Yes. Done!"]
   expect cargo(tab, 0) == "8 pineapples and 3 coconuts"
   expect cargo(tab, 2) == "2 pineapples, 8 coconuts and 2 limes"
@@ -36,7 +36,7 @@ test "the line under an item fills in proportion" {
 test "a refused offer costs no fruit, and stays in the baskets to be sweetened" {
   tab = open_tab("/")
   offer(tab, "Arun", "1 pineapple", "3 coconuts")
-  expect tab.texts(css("#reply")) == ["Arun refused 1 pineapple for 3 coconuts."]
+  expect tab.texts(css("#reply")) == ["Offer 1: Arun refused 1 pineapple for 3 coconuts."]
   expect tab.texts(css(".bubble, .outlook b")) == ["No chance.", "Arun said no."]
   expect cargo(tab, 0) == "10 pineapples"
   expect tab.is_disabled("Make the offer")

@@ -33,7 +33,10 @@ pub view Moorings(sight: Sight, people: List<Person>, chosen: Int, on.choose: In
     }
   </div>
   <p class="sr-only" id="reply" role="status">
-    if @latest is some(entry) { {report(entry, people[entry.offer.to])} }
+    if @latest is some(entry) {
+      // Without the number, a repeated trade would change nothing here, and not be read out.
+      "Offer {sight.offers_today().size}: {report(entry, people[entry.offer.to])}"
+    }
   </p>
 }
 
