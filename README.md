@@ -25,6 +25,7 @@ Trading:
 - Fruit moves in whole pieces, no boat has less than none, and the total of each fruit never changes.
 - A trader's values never change, and every answer comes from them.
 - While the day lasts, a swap of fruit that both sides have is accepted exactly when it leaves the trader no worse off. A yes moves just the two baskets, and a no moves nothing.
+- Picking a fruit leaves the other fruits in the baskets alone. Fitting the baskets to what's in the boats never adds a piece.
 - A yes is binding. Your fruit is always what you came with, changed by each of today's yeses.
 - The game is won exactly when your boat holds the whole list, and no later move changes it.
 - If the day ends because the list is out of reach, no trades could fill it. The reverse doesn't hold, so you can be stuck without being told.

@@ -10,6 +10,14 @@ pub fn basket(swap: Swap, side: Side) -> Basket {
 
 // A fruit that's put in one basket leaves the other, since it would only cancel itself out.
 pub fn pick(swap: Swap, side: Side, fruit: Fruit, count: Count) -> Swap {
+  claim basket(result, side).count(fruit) == count
+  claim result.give.count(fruit) + result.get.count(fruit) == count
+  claim every other: Fruit {
+    other == fruit
+      or (result.give.count(other) == swap.give.count(other)
+        and result.get.count(other) == swap.get.count(other))
+  }
+
   (given, gotten) = if side == :give { (count, 0) } else { (0, count) }
   Swap { give: swap.give.having(fruit, given), get: swap.get.having(fruit, gotten) }
 }
@@ -18,6 +26,9 @@ pub fn pick(swap: Swap, side: Side, fruit: Fruit, count: Count) -> Swap {
 pub fn within(swap: Swap, hold: Basket, stock: Basket) -> Swap {
   claim hold.covers(result.give) and stock.covers(result.get)
   claim if hold.covers(swap.give) and stock.covers(swap.get) { result == swap }
+
+  // The player never offers, or asks for, a piece that they didn't pick.
+  claim swap.give.covers(result.give) and swap.get.covers(result.get)
 
   Swap {
     give: Basket.filled_by(fruit => min(swap.give.count(fruit), hold.count(fruit))),
