@@ -1,7 +1,7 @@
 // Figures and words that are read off a chart.
 import ./chart { Chart, Span, scale }
 import ./fruit { Fruit }
-import ./values { Swap, Value }
+import ./values { Swap, Value, top_value }
 
 // `open` has the percentage of the chart's possibilities that would accept.
 pub type Forecast = sure_yes | sure_no | open(percent: Int)
@@ -33,10 +33,12 @@ pub fn runs(chart: Chart, fruit: Fruit) -> List<Span> {
     (any run in result { run.low <= value <= run.high }) == (chart.row(fruit)[value - 1] > 0)
   }
 
+  claim every run in result { 1 <= run.low <= run.high <= top_value }
+
   row = chart.row(fruit)
   var found = List<Span>()
   for done, value in scale {
-    invariant every run in found { run.low <= run.high <= done }
+    invariant every run in found { 1 <= run.low <= run.high <= done }
 
     // So far, the runs have just the values that aren't crossed off.
     invariant every earlier in 1..=done {
