@@ -6,6 +6,7 @@ limits site
 
   // A market and a visit hold the traders' values and the route, so no view may get hold of one.
   only site/src/rules/, site/src/progress may use site/src/rules/builder.build, site/src/rules/visit.stet
+  only site/src/rules/ may use site/src/rules/market.Market.checked
 
   // Nor may a view try out moves on a journal of its own.
   only site/src/progress may use site/src/rules/journal.stet
