@@ -54,6 +54,11 @@ spec fn keeps_other_games(before: Journal, after: Journal, number: Number) -> Bo
 }
 
 pub fn Journal.stars_at(self, number: Number) -> Stars {
+  // A market has stars, and so can be wiped, just when its moves have won it.
+  claim (result > 0)
+    == (@moves.get(number) is some(played)
+      and Visit.replay(builder.build(number), played).stage == :filled)
+
   moves = @moves.get(number) else return 0
   score.stars_earned(Visit.replay(builder.build(number), moves).sight())
 }
