@@ -35,6 +35,7 @@ The chart:
 
 - Every answer is logged, and stays in the log. A trader's chart goes by all of their answers, and by nobody else's.
 - It crosses off a value exactly when no set of values that has it fits those answers, so the real values are never crossed off. The ranges in the Everyone tab hold just the values that are left.
+- It holds each set of values just once, so that they count equally in its bars and percentages.
 - An offer is "a sure yes" exactly when everything that's left on the chart accepts it, and "a sure no" exactly when nothing does. Otherwise its percentage is from 1 to 99, and less than a point away from the share that accepts.
 - The range under a basket runs from the least that it could be worth to the most.
 
@@ -64,7 +65,6 @@ Each time that a market is built, it's checked that you start with ten pineapple
 
 - Each of the 999 numbers does give a market, whose route leaves two pineapples to spare.
 - Saved games keep their meaning. One fingerprint covers the values, stock, list and route of all 999 markets. Another covers the dead-end search in each, but only after overpaying at a stop on the route. The page also opens games that the first release saved, for all twelve markets on the map.
-- A chart holds each set of values just once, so that they count equally in its bars and percentages.
 - The order of a trader's answers, the reason given for an offer that can't be made, the number of offers before noon, and the total overpaid.
 - What the page draws and says, its controls, and its use of the browser's storage, including from two tabs, after a crash and when that's damaged.
 

@@ -35,8 +35,16 @@ spec fn number_of(values: Values) -> Int {
     + 1728 * (values.mangosteen - 1)
 }
 
+// A set of values that was there twice would count double in the bars and percentages.
+pub spec fn has_no_repeats(possible: [Values]) -> Bool {
+  every later in 0..possible.size {
+    every earlier in 0..later { possible[earlier] != possible[later] }
+  }
+}
+
 fn all_values() -> List<Values> {
   claim every values: Values { result.has(values) }
+  claim has_no_repeats(result)
 
   all = List.filled_by(12 * 1728, number => values_numbered(number))
   prove every values: Values { all[number_of(values)] == values }
@@ -45,6 +53,7 @@ fn all_values() -> List<Values> {
 
 pub fn Chart.new(answers: [Answer]) -> Chart {
   claim every values: Values { result.possible.has(values) == fits(values, answers) }
+  claim has_no_repeats(result.possible)
 
   Chart { possible: all_values().filter(values => fits(values, answers)) }
 }
@@ -55,6 +64,8 @@ pub fn Chart.after(self, answer: Answer) -> Chart {
     result.possible.has(values)
       == (@possible.has(values) and values.accepts(answer.swap) == answer.is_yes)
   }
+
+  claim if has_no_repeats(@possible) { has_no_repeats(result.possible) }
 
   Chart { possible: @possible.filter(values => values.accepts(answer.swap) == answer.is_yes) }
 }

@@ -1,7 +1,7 @@
 // All that the player can see of a visit. The views draw from this, so they have no secret to let
 // slip.
 import ./boats { Cargo, Offer }
-import ./chart { Answer, Chart }
+import ./chart { Answer, Chart, has_no_repeats }
 import ./fruit { Basket, Fruit }
 import ./values { Values }
 
@@ -73,6 +73,8 @@ pub fn Sight.chart_of(self, trader: Int) -> Chart {
       entry.offer.to != trader or values.accepts(entry.offer.swap) == entry.is_yes
     }
   }
+
+  claim has_no_repeats(result.possible)
 
   Chart(@answers_from(trader))
 }
