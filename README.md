@@ -13,6 +13,17 @@ Twelve markets are on the map, and there are 999 in all. `?market=42` is the sam
 
 It's written in Stet, whose pages are experimental. It needs Node 22.15 or later to build, and has only been tried in Chromium.
 
+## Questions for the owner
+
+The brief doesn't settle these. Each says what the game does today, and then the alternative.
+
+1. **Should seeing the answer cap a market's stars for good?** You can give up, win tomorrow for one star, play it afresh, and copy the route for three. A replay could be capped at the stars that it wiped, but then nobody could improve on a win.
+2. **Must the page always say when you're stuck?** In market 1, giving Mali 9 pineapples for 1 lime leaves no way to win, and the clock goes on showing three stars. A fuller search would find more dead ends, but would change some saved games, and perhaps some markets. Or the help could warn of it.
+3. **Should the chart's percentage be a real chance?** Offering a pineapple for one piece from a trader's heap of another fruit starts at 50%, but over the 999 markets, 77% of those traders accept. Allowing for that would tell the player more than the answers do.
+4. **Should the map list the other markets that you've played?** A game off the map is saved, but once you've played elsewhere, only its address leads back to it.
+5. **Should the scales tip when a swap might be even?** They lean to your basket for any sure yes that isn't surely even, which can look like overpaying. They could waver instead.
+6. **Should one damaged game spare the others?** They're saved together, so today it doesn't. Each market could be saved by itself.
+
 ## The rules that it keeps
 
 ### Proved
