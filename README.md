@@ -13,16 +13,14 @@ Twelve markets are on the map, and there are 999 in all. `?market=42` is the sam
 
 It's written in Stet, whose pages are experimental. It needs Node 22.15 or later to build, and has only been tried in Chromium.
 
-## Questions for the owner
+## What the owner has settled
 
-The brief doesn't settle these. Each says what the game does today, and then the alternative.
-
-1. **Should seeing the answer cap a market's stars for good?** You can give up, win tomorrow for one star, play it afresh, and copy the route for three. A replay could be capped at the stars that it wiped, but then nobody could improve on a win.
-2. **Must the page always say when you're stuck?** In market 1, giving Mali 9 pineapples for 1 lime leaves no way to win, and the clock goes on showing three stars. A fuller search would find more dead ends, but would change some saved games, and perhaps some markets. Or the help could warn of it.
-3. **Should the chart's percentage be a real chance?** Offering a pineapple for one piece from a trader's heap of another fruit starts at 50%, but over the 999 markets, 77% of those traders accept. Allowing for that would tell the player more than the answers do.
-4. **Should the map list the other markets that you've played?** A game off the map is saved, but once you've played elsewhere, only its address leads back to it.
-5. **Should the scales tip when a swap might be even?** They lean to your basket for any sure yes that isn't surely even, which can look like overpaying. They could waver instead.
-6. **Should one damaged game spare the others?** They're saved together, so today it doesn't. Each market could be saved by itself.
+1. **A market that's played afresh can earn three stars,** even after its answer has been seen.
+2. **The page can miss a dead end.** In market 1, giving Mali 9 pineapples for 1 lime leaves no way to win, and the day goes on. "How to play" warns everyone of that in the same words, and says that "Start over" is the way out.
+3. **The percentage is a share of the chart.** It counts the combinations that are left, and isn't the trader's real chance of saying yes, as "How to play" says. Traders tend to think little of the fruit that they have heaps of.
+4. **The map lists the games off it.** Under the river is a link to each market above 12 that has a saved game, lowest first, with the stars won. One that's unfinished, given up or damaged has none lit. One that was only opened, or was wiped and not played since, isn't listed.
+5. **The scales only settle on what's certain:** level, your side or the trader's, when all the values left on the chart agree. If those allow both even and more, but never less, they waver between level and your side. Otherwise they waver both ways.
+6. **A game that can't be read costs just its own market,** whichever release saved it. That market starts afresh, and shows a warning until the next move there. The damaged text stays in the browser's storage.
 
 ## The rules that it keeps
 
@@ -84,13 +82,12 @@ The number of offers that fit before noon was chosen by judgment, and hasn't bee
 ## Where the brief was silent
 
 - Answers only reveal how values compare, so a pineapple counts as 6 for everyone. Each other fruit is a whole number from 1 to 12.
-- The chart counts every combination that's left equally. Its percentage isn't a true chance, since traders tend to think little of the fruit that they have heaps of.
+- The chart counts every combination that's left equally.
 - Both baskets need some fruit, and an offer that a trader has refused can't be put to them again.
 - The page ends the day when it finds that the list is out of reach. That's the one thing that it tells you during play which doesn't come from the answers.
 - There's no undo. You can come back tomorrow to the opening stock and keep your chart, but that earns one star at most.
-- A market that you've won can be wiped and played afresh, for any number of stars.
+- A market that you've won can be wiped and played afresh.
 - With no market in its address, the page opens at the last one that you played. After a crash that may be an earlier one, though the moves in both are kept.
-- All the games are saved together, so if any part can't be read, none is. The page says so until your next move, and the damaged text stays in the browser's storage.
 
 ## The code
 
