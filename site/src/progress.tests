@@ -199,12 +199,49 @@ fn stars_on_the_map(tab: BrowserTab) -> List<Int> {
 }
 
 const warning = "Your saved games couldn't be read, so your stars and charts may be missing."
+const market_warning = "This market's saved game couldn't be read, so it starts afresh."
 
 test "the player is told when one bad move has made every game unreadable" {
   tab = open_tab("/")
   tab.store(:unsent, "pineapple-journal", saved_games.utf8_lossy().replace("give_up", "shrug"))
   tab.reload()
   expect tab.texts(role(:alert)) == [warning]
+}
+
+// Wins market 1, gives up in market 2, and then damages that move.
+fn open_with_market_2_damaged() -> BrowserTab {
+  tab = open_tab("/")
+  win(tab)
+  tab.visit("/?market=2")
+  tab.click("Give up")
+  tab.click("Show the answer")
+  sound = tab.stored(:unsent, "pineapple-journal") else panic("nothing was saved")
+  tab.store(:unsent, "pineapple-journal", sound.replace("give_up", "shrug"))
+  tab.reload()
+  tab
+}
+
+test "a damaged game costs just its own market" {
+  set_time_limit(120s)
+  tab = open_with_market_2_damaged()
+  tab.visit("/?market=1")
+  expect tab.count(css(".prize .lit")) == 3 and tab.count(role(:alert)) == 0
+  tab.visit("/?market=2")
+  expect tab.texts(css(".clock h3")) == ["Day 1 · 0 offers"]
+  expect tab.texts(role(:alert)) == [market_warning]
+}
+
+test "damage doesn't bring back a game that was wiped" {
+  set_time_limit(120s)
+  (sound, damaged) = each(("give_up", "shrug"), ("]", ""))
+  tab = open_tab("/?market=1")
+  tab.store(:local, "pineapple-journal", saved_games.utf8_lossy())
+  tab.click("Play it afresh")
+  tab.click("Wipe them")
+  wiped = tab.stored(:unsent, "pineapple-journal") else panic("nothing was saved")
+  tab.store(:unsent, "pineapple-journal", wiped.replace(sound, damaged))
+  tab.reload()
+  expect tab.texts(css(".clock h3")) == ["Day 1 · 0 offers"]
 }
 
 test "however the journal is damaged, that's said, and playing on doesn't destroy it" {
