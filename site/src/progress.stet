@@ -8,8 +8,11 @@ import ./rules/visit { Move, Visit }
 
 // Earlier releases saved in :local, where a crash can lose a minute of play. Their games come along
 // with the first move that's made here.
-live earlier = storage.slot("pineapple-journal", Journal {})
-live saved = storage.slot("pineapple-journal", @earlier.value, area: :unsent)
+live earlier = storage.slot("pineapple-journal", Journal {}, from_text: Journal.read)
+
+live saved =
+  storage.slot("pineapple-journal", @earlier.value, from_text: Journal.read, area: :unsent)
+
 live journal = @saved.value
 
 pub live is_unreadable = @saved.is_unreadable or (@saved.found is none and @earlier.is_unreadable)

@@ -7,6 +7,8 @@ import ./visit { Move, Visit }
 pub data Journal { moves: Map<Number, List<Move>> = Map(), last_played: Number = 1 }
 pub Journal is Json
 
+pub fn Journal.read(text: Str) -> Journal? { json.try_decode<Journal>(text) }
+
 pub fn Journal.moves_at(self, number: Number) -> List<Move> { @moves.get(number) else [] }
 
 // A game as it stood when the player looked at it. Another tab may play on while this one is still
