@@ -20,7 +20,7 @@ It's written in Stet, whose pages are experimental. It needs Node 22.15 or later
 3. **The percentage is a share of the chart.** It counts the combinations that are left, and isn't the trader's real chance of saying yes, as "How to play" says. Traders tend to think little of the fruit that they have heaps of.
 4. **The map lists the games off it.** Under the river is a link to each market above 12 that has a saved game, lowest first, with the stars won. One that's unfinished, given up or damaged has none lit. One that was only opened, or was wiped and not played since, isn't listed.
 5. **The scales only settle on what's certain:** level, your side or the trader's, when all the values left on the chart agree. If those allow both even and more, but never less, they waver between level and your side. Otherwise they waver both ways.
-6. **A game that can't be read costs just its own market,** whichever release saved it. That market starts afresh, and shows a warning until the next move there. The damaged text stays in the browser's storage.
+6. **A game that can't be read costs just its own market,** whichever release saved it. That market starts afresh, and shows a warning until the next move there. The damaged text stays in the browser's storage. [Damaged games](#damaged-games) has the limits.
 
 ## The rules that it keeps
 
@@ -58,6 +58,9 @@ Stars and saved games:
 - A win on the first day earns three stars by noon, two by sunset and one after that. A win on a later day earns one, so nobody who has given up can get more from that game.
 - Recording a move adds it to the end of that market's game. Only a game that's been won can be wiped. Neither touches another market's.
 - Both take a bookmark of the game, and do nothing if it has changed since, as it may have in another tab. That the page takes the bookmark before it asks you a question is only tested.
+- A journal that has any games reads back just as it was written.
+- Once a damaged journal has been split into games, each market gets its own if that can be read and no other game has its number, and otherwise gets none. Just the markets that have lost a game are marked as damaged, and the text of each lost game is kept. The splitting, and finding a damaged game's number, are only tested.
+- No market that has a game is marked as damaged. A move or a wipe leaves the other markets' marks, and the kept text, alone.
 
 No proof covers what a view draws, or whether it passes the rules the right trader and baskets. One is about the page itself: it only wipes a game after you've said yes in a dialog. That assumes that pages behave as Stet's model of them says.
 
@@ -89,10 +92,20 @@ The number of offers that fit before noon was chosen by judgment, and hasn't bee
 - A market that you've won can be wiped and played afresh.
 - With no market in its address, the page opens at the last one that you played. After a crash that may be an earlier one, though the moves in both are kept.
 
+## Damaged games
+
+The games are saved together, as one JSON text, and each begins with its market's number. They can be told apart as long as that text is still JSON with a list of games.
+
+- **If it isn't,** as when it's been cut short or has lost a quote or a bracket, no game is read. Every market shows a general warning until your next move. The first release's copy doesn't stand in, since it may have games that you've wiped since.
+- **If a game's number can't be read,** the others are kept, and the general warning shows. If two games have one number, both are lost too, and that market also has its own warning.
+- **Damage that still reads as a game isn't noticed,** such as a changed count, a misspelled name for a basket, or a number that's become that of an unplayed market. Those moves go through the rules like any others.
+
+A lost game's text stays in the journal for good, under `damage`. A journal that can't be read at all is copied to "pineapple-journal.unread" at the next move, or stays where the first release saved it.
+
 ## The code
 
 - site/src/rules has the game, with no vars or views. Start with boats.stet, chart.stet and visit.stet. sight.stet is what the views get, and game.stet and secrecy.stet have the proofs about whole games.
-- site/src/progress.stet saves each game as its moves, which are replayed through the rules. So a change to builder.stet or to the search in dead_end.stet can change what saved games mean, and the fingerprints in their tests watch for that.
+- site/src/progress.stet saves each game as its moves, which are replayed through the rules. So a change to builder.stet or to the search in dead_end.stet can change what saved games mean, and the fingerprints in their tests watch for that. rules/journal.stet reads what was saved, damaged or not.
 - site/src/views has the screens, and site/src/art has the drawings.
 
 The page uses Stet's look, dialogs, tabs and icons. It leaves out extra/data_table, since its lists are a few lines of pictures with nothing to sort or search. It leaves out toasts too, since an answer belongs beside its trader and should stay until the next offer.

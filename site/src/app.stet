@@ -16,9 +16,14 @@ view Page() {
   // This takes the focus when the market that had it is left.
   <main class="light" tabindex="-1">
     <FruitShapes/>
-    if progress.is_unreadable {
+    if progress.has_unplaced_damage {
       <div class="alert warning" role="alert">
         "Your saved games couldn't be read, so your stars and charts may be missing."
+      </div>
+    }
+    if progress.is_damaged_here {
+      <div class="alert warning" role="alert" key={progress.number}>
+        "This market's saved game couldn't be read, so it starts afresh."
       </div>
     }
     <MarketDay key={progress.number} number={progress.number}/>

@@ -7,15 +7,12 @@ import ./rules/score { Stars }
 import ./rules/visit { Move, Visit }
 
 // Earlier releases saved in :local, where a crash can lose a minute of play. Their games come along
-// with the first move that's made here.
-live earlier = storage.slot("pineapple-journal", Journal {}, from_text: Journal.read)
-
-live saved =
-  storage.slot("pineapple-journal", @earlier.value, from_text: Journal.read, area: :unsent)
-
-live journal = @saved.value
-
-pub live is_unreadable = @saved.is_unreadable or (@saved.found is none and @earlier.is_unreadable)
+// with the first move that's made here. They may be out of date after that, so they never stand in
+// for damaged ones.
+live earlier = storage.slot("pineapple-journal", Journal(), from_text: Journal.read)
+live saved = storage.slot("pineapple-journal", Journal(), from_text: Journal.read, area: :unsent)
+live has_saved = @saved.found is not none or @saved.is_unreadable
+live journal = if @has_saved { @saved.value } else { @earlier.value }
 
 // This is read once, so that playing in another tab doesn't move this one.
 var resumed = @journal.last_played
@@ -29,11 +26,26 @@ live open_visit = Visit.replay(@open_market, @journal.moves_at(@number))
 pub live sight = @open_visit.sight()
 pub live solution = @open_visit.solution()
 pub live bookmark = @journal.bookmark(@number)
+pub live is_damaged_here = @journal.damage.markets.has(@number)
+
+pub live has_unplaced_damage = @journal.damage.is_unplaced
+  or (if @has_saved { @saved.is_unreadable } else { @earlier.is_unreadable })
 
 fn addressed_number() -> Number? { Number.of(try router.query("market")?.to_int()) }
 
 pub fn stars_at(market: Number) -> Stars { @journal.stars_at(market) }
 
-pub fn record(seen: Bookmark, move: Move) { @saved.change(it => it.record(seen, move)) }
+pub fn record(seen: Bookmark, move: Move) {
+  bring_earlier_games()
+  @saved.change(it => it.record(seen, move))
+}
 
-pub fn forget(seen: Bookmark) { @saved.change(it => it.forget(seen)) }
+pub fn forget(seen: Bookmark) {
+  bring_earlier_games()
+  @saved.change(it => it.forget(seen))
+}
+
+fn bring_earlier_games() {
+  @saved.read_again()
+  if not @has_saved { @saved.set(@earlier.value) }
+}

@@ -194,6 +194,21 @@ test "the first release's games are kept when play goes on, and one that's wiped
   expect stars_on_the_map(tab) == [0, 1, 3, 3, 3, 3, 3, 3, 3, 3, 3, 1]
 }
 
+test "the first release's games come along even if storage is full at the first move" {
+  set_time_limit(120s)
+  tab = open_tab("/?market=13")
+  tab.store(:local, "pineapple-journal", saved_games.utf8_lossy())
+  tab.set_storage_full(true)
+  offer(tab, "Wayan", "3 pineapples", "9 limes")
+  tab.set_storage_full(false)
+  offer(tab, "Noor", "6 limes", "8 mangosteens")
+  tab.reload()
+  expect tab.count(css(".prize .lit")) == 3
+
+  tab.click("Market 13: Open water")
+  expect stars_on_the_map(tab) == [2, 1, 3, 3, 3, 3, 3, 3, 3, 3, 3, 1]
+}
+
 fn stars_on_the_map(tab: BrowserTab) -> List<Int> {
   List.filled_by(12, i => tab.count(css("nav a[href$='={i + 1}'] .lit")))
 }
@@ -201,11 +216,19 @@ fn stars_on_the_map(tab: BrowserTab) -> List<Int> {
 const warning = "Your saved games couldn't be read, so your stars and charts may be missing."
 const market_warning = "This market's saved game couldn't be read, so it starts afresh."
 
-test "the player is told when one bad move has made every game unreadable" {
+test "one bad move in each of two old games costs just those two, wherever they were saved" {
+  set_time_limit(120s)
+  area = each(TabStorageArea.local, TabStorageArea.unsent)
   tab = open_tab("/")
-  tab.store(:unsent, "pineapple-journal", saved_games.utf8_lossy().replace("give_up", "shrug"))
+  tab.store(area, "pineapple-journal", saved_games.utf8_lossy().replace("give_up", "shrug"))
   tab.reload()
-  expect tab.texts(role(:alert)) == [warning]
+  tab.click("Market 12: The Delta")
+  expect stars_on_the_map(tab) == [2, 0, 3, 3, 3, 3, 3, 3, 3, 3, 3, 1]
+
+  for number in [1, 2, 3, 12, 13, 999] {
+    tab.visit("/?market={number}")
+    expect tab.texts(role(:alert)) == if number is 2 | 999 { [market_warning] } else { [] }
+  }
 }
 
 // Wins market 1, gives up in market 2, and then damages that move.
@@ -231,6 +254,26 @@ test "a damaged game costs just its own market" {
   expect tab.texts(role(:alert)) == [market_warning]
 }
 
+test "a market's warning lasts until the next move there, and its damaged text for good" {
+  set_time_limit(120s)
+  tab = open_with_market_2_damaged()
+  tab.visit("/?market=3")
+  offer(tab, "Dara", "5 pineapples", "10 limes")
+  tab.reload()
+  third = tab.screen()
+  tab.visit("/?market=2")
+  expect tab.texts(role(:alert)) == [market_warning]
+
+  offer(tab, "Wayan", "6 pineapples", "9 limes")
+  tab.reload()
+  expect tab.count(role(:alert)) == 0 and cargo(tab, 0) == "4 pineapples and 9 limes"
+  tab.visit("/?market=3")
+  expect tab.screen() == third and cargo(tab, 0) == "5 pineapples and 10 limes"
+  tab.visit("/?market=1")
+  expect tab.count(css(".prize .lit")) == 3
+  expect tab.stored(:unsent, "pineapple-journal")?.contains("shrug") == true
+}
+
 test "damage doesn't bring back a game that was wiped" {
   set_time_limit(120s)
   (sound, damaged) = each(("give_up", "shrug"), ("]", ""))
@@ -247,17 +290,21 @@ test "damage doesn't bring back a game that was wiped" {
 test "however the journal is damaged, that's said, and playing on doesn't destroy it" {
   set_time_limit(120s)
   sound = `{"moves":[[2,["give_up"]]],"last_played":1}`
-  damaged =
-    each(sound.replace("}", ""), sound.replace("[2,", "[1000,"), sound.replace(`"give_up"`, "7"))
+  (damaged, said) = each(
+    (sound.replace("}", ""), warning),
+    (sound.replace("moves", "mover"), warning),
+    (sound.replace("[2,", "[1000,"), warning),
+    (sound.replace(`2,["give_up"`, "1,[7"), market_warning),
+  )
 
   area = each(TabStorageArea.local, TabStorageArea.unsent)
   tab = open_tab("/")
   tab.store(area, "pineapple-journal", sound)
-  expect not tab.is_visible(warning)
+  expect tab.count(role(:alert)) == 0
   tab.store(area, "pineapple-journal", damaged)
-  expect tab.is_visible(warning)
+  expect tab.texts(role(:alert)) == [said]
 
   offer(tab, "Arun", "1 pineapple", "2 coconuts")
-  expect not tab.is_visible(warning) and cargo(tab, 0) == "9 pineapples and 2 coconuts"
+  expect tab.count(role(:alert)) == 0 and cargo(tab, 0) == "9 pineapples and 2 coconuts"
   expect tab.stored_keys(area).any(key => tab.stored(area, key) == damaged)
 }

@@ -1,13 +1,116 @@
 // Everything that's kept between sittings: the moves made at each market.
 import json { Json }
 import ./builder { Number }
+import ./saved_game { SavedGame }
 import ./score { Stars }
 import ./visit { Move, Visit }
 
-pub data Journal { moves: Map<Number, List<Move>> = Map(), last_played: Number = 1 }
+pub type Journal {
+  pub readonly moves: Map<Number, List<Move>> = Map(),
+  pub readonly last_played: Number = 1,
+  pub readonly damage: Damage = Damage {},
+}
+  // No market that has a game is said to have lost it.
+  claim every number in @damage.markets { not @moves.has(number) }
+
 pub Journal is Json
 
-pub fn Journal.read(text: Str) -> Journal? { json.try_decode<Journal>(text) }
+// What couldn't be read. This is saved too, so that playing elsewhere doesn't hide it.
+pub data Damage {
+  markets: List<Number> = [],  // These have lost a game, and haven't been played since.
+  is_unplaced: Bool = false,   // Since the last move, a game has been lost from an unknown market.
+  texts: List<Text> = [],
+}
+
+pub Damage is Json
+
+// A journal's text, taken apart no further than its games.
+data Outline is Json {
+  moves: List<json.RawJson>,
+  last_played: json.RawJson?,
+  damage: json.RawJson?,
+}
+
+pub fn Journal.new() -> Journal { Journal {} }
+
+// Keeps all the games that can be read. Returns none if they can't even be told apart.
+pub fn Journal.read(text: Str) -> Journal? {
+  claim every sound: Journal {
+    if json.spells(text, sound) and not sound.moves.is_empty() { result == sound }
+  }
+
+  // A text that has lost the name "moves" would pass for an empty journal.
+  if json.try_decode<Journal>(text) is some(whole) and not whole.moves.is_empty() { return whole }
+
+  outline = try json.try_decode<Outline>(text)
+  games = outline.moves.map(game => SavedGame.read(game.text()))
+  Journal {
+    ..Journal.salvage(games, read_part<Damage>(outline.damage) else Damage {}),
+    last_played: read_part<Number>(outline.last_played) else 1,
+  }
+}
+
+fn read_part<T: Json + Owned>(part: json.RawJson?) -> T? { json.try_decode<T>(try part?.text()) }
+
+// If two games have one number, there's no telling which is that market's, so neither is used.
+fn Journal.salvage(games: [SavedGame], take earlier: Damage) -> Journal {
+  // A market gets its own game and no other, whatever has become of the rest.
+  claim every game in games {
+    if game.number is some(number) {
+      result.moves.get(number) == (if is_placed(game, games) { game.moves } else { none })
+    }
+  }
+
+  claim every number, _ in result.moves {
+    any game in games { game.number == number }
+  }
+
+  // Just the markets that have lost a game are marked, and no text is thrown away.
+  claim every number: Number {
+    result.damage.markets.has(number)
+      == (not result.moves.has(number)
+        and (earlier.markets.has(number) or any game in games { game.number == number }))
+  }
+
+  claim every text in earlier.texts { result.damage.texts.has(text) }
+  claim every game in games {
+    (is_placed(game, games) and game.moves is not none) or result.damage.texts.has(game.text)
+  }
+
+  var kept = Map<Number, List<Move>>(), texts = earlier.texts
+  for done, game in games {
+    invariant every number, moves in kept {
+      any other in games {
+        other.number == number and other.moves == moves and is_placed(other, games)
+      }
+    }
+
+    invariant every other in games[..done] {
+      if is_placed(other, games) and other.number is some(number) and other.moves is not none {
+        kept.has(number)
+      }
+    }
+
+    if is_placed(game, games) and game.number is some(number) and game.moves is some(moves) {
+      kept[number] = moves
+    } else {
+      texts.push(game.text)
+    }
+  }
+
+  named = earlier.markets + games.filter_map(game => game.number)
+  damage = Damage {
+    markets: named.filter(number => not kept.has(number)),
+    is_unplaced: earlier.is_unplaced or games.any(game => not is_placed(game, games)),
+    texts,
+  }
+
+  Journal { moves: kept, damage }
+}
+
+fn is_placed(game: SavedGame, games: [SavedGame]) -> Bool {
+  game.number is not none and games.count(other => other.number == game.number) == 1
+}
 
 pub fn Journal.moves_at(self, number: Number) -> List<Move> { @moves.get(number) else [] }
 
@@ -23,7 +126,7 @@ pub fn Journal.bookmark(self, number: Number) -> Bookmark {
 
 pub fn Journal.record(edit self, seen: Bookmark, move: Move) {
   claim if old @moves_at(seen.number) == seen.moves {
-    @moves_at(seen.number) == seen.moves + [move]
+    @moves_at(seen.number) == seen.moves + [move] and not @damage.is_unplaced
   } else {
     identical(self, old self)
   }
@@ -33,6 +136,8 @@ pub fn Journal.record(edit self, seen: Bookmark, move: Move) {
   if @moves_at(seen.number) != seen.moves { return }
   @moves.get_or_insert(seen.number, []).push(move)
   @last_played = seen.number
+  @damage.markets.retain(number => number != seen.number)
+  @damage.is_unplaced = false
 }
 
 // Only the game that the player saw can be wiped, and only if it's been won.
@@ -50,8 +155,10 @@ pub fn Journal.forget(edit self, seen: Bookmark) {
 }
 
 spec fn keeps_other_games(before: Journal, after: Journal, number: Number) -> Bool {
-  every other: Number {
-    other == number or after.moves.get(other) == before.moves.get(other)
+  after.damage.texts == before.damage.texts and every other: Number {
+    other == number
+      or (after.moves.get(other) == before.moves.get(other)
+        and after.damage.markets.has(other) == before.damage.markets.has(other))
   }
 }
 
