@@ -19,7 +19,7 @@ It's written in Stet, whose pages are experimental. It needs Node 22.15 or later
 2. **The page can miss a dead end.** In market 1, giving Mali 9 pineapples for 1 lime leaves no way to win, and the day goes on. "How to play" warns everyone of that in the same words, and says that "Start over" is the way out.
 3. **The percentage is a share of the chart.** It counts the combinations that are left, and isn't the trader's real chance of saying yes, as "How to play" says. Traders tend to think little of the fruit that they have heaps of.
 4. **The map lists the games off it.** Under the river is a link to each market above 12 that has a saved game, lowest first, with the stars won. One that's unfinished, given up or damaged has none lit. One that was only opened, or was wiped and not played since, isn't listed.
-5. **The scales only settle on what's certain:** level, your side or the trader's, when all the values left on the chart agree. If those allow both even and more, but never less, they waver between level and your side. Otherwise they waver both ways.
+5. **The scales only settle on what's certain:** level, your side or the trader's, when all the values left on the chart agree. If those allow both even and more, but never less, they waver between level and your side. Otherwise they waver both ways. For a player who has asked for less motion, a question mark takes the place of the wavering.
 6. **A game that can't be read costs just its own market,** whichever release saved it. That market starts afresh, and shows a warning until the next move there. The damaged text stays in the browser's storage. [Damaged games](#damaged-games) has the limits.
 
 ## The rules that it keeps
@@ -47,6 +47,7 @@ The chart:
 - It holds each set of values just once, so that they count equally in its bars and percentages.
 - An offer is "a sure yes" exactly when everything that's left on the chart accepts it, and "a sure no" exactly when nothing does. Otherwise its percentage is from 1 to 99, and less than a point away from the share that accepts.
 - The range under a basket runs from the least that it could be worth to the most.
+- The scales settle on a position exactly when everything that's left on the chart gives it. They waver between level and your side exactly when it allows both of those, and not the trader's side.
 
 Secrets:
 

@@ -27,6 +27,48 @@ pub fn forecast(chart: Chart, swap: Swap) -> Forecast {
   :open(((100 * willing + total / 2) / total).clamp(1, 99))
 }
 
+// Which way the scales go. The player's basket is on the left, and the last two cases waver.
+pub type Lean = level | left | right | left_or_level | unsure
+
+pub fn lean(chart: Chart, swap: Swap) -> Lean {
+  spec can_be_more = any values in chart.possible {
+    values.worth(swap.give) > values.worth(swap.get)
+  }
+
+  spec can_be_even = any values in chart.possible {
+    values.worth(swap.give) == values.worth(swap.get)
+  }
+
+  spec can_be_less = any values in chart.possible {
+    values.worth(swap.give) < values.worth(swap.get)
+  }
+
+  claim (result == :left) == (can_be_more and not can_be_even and not can_be_less)
+  claim (result == :level) == (can_be_even and not can_be_more and not can_be_less)
+  claim (result == :right) == (not can_be_more and not can_be_even)
+  claim (result == :left_or_level) == (can_be_more and can_be_even and not can_be_less)
+
+  // The scales never show something that the trader's real values could contradict.
+  claim every values in chart.possible {
+    match result {
+      :level => values.worth(swap.give) == values.worth(swap.get)
+      :left => values.worth(swap.give) > values.worth(swap.get)
+      :right => values.worth(swap.give) < values.worth(swap.get)
+      :left_or_level => values.worth(swap.give) >= values.worth(swap.get)
+      :unsure => true
+    }
+  }
+
+  turned = Swap { give: swap.get, get: swap.give }
+  match (forecast(chart, swap), forecast(chart, turned)) {
+    (:sure_yes, :sure_yes) => :level
+    (:sure_yes, :sure_no) => :left
+    (:sure_yes, :open(_)) => :left_or_level
+    (:sure_no, _) => :right
+    (:open(_), _) => :unsure
+  }
+}
+
 // The unbroken runs of values that aren't crossed off. Ties between fruits can leave gaps.
 pub fn runs(chart: Chart, fruit: Fruit) -> List<Span> {
   claim every value: Value {

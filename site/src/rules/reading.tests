@@ -22,3 +22,12 @@ test "a mango that's worth exactly four limes has gaps in its row" {
   expect in_words(runs(chart, :mango)) == "4, 8, 12"
   expect in_words(runs(chart, :lime)) == "1–3"
 }
+
+test "the scales go by whole sets of values, and not by the range under each basket" {
+  chart = Chart([Answer { swap: swap(1, :mango, 2, :lime), is_yes: true }])
+  expect lean(chart, swap(1, :mango, 1, :lime)) == :left
+  expect lean(chart, swap(1, :mango, 2, :lime)) == :left_or_level
+  expect lean(chart, swap(1, :mango, 3, :lime)) == :unsure
+  expect lean(chart, swap(2, :lime, 1, :mango)) == :unsure
+  expect lean(chart, swap(1, :lime, 1, :mango)) == :right
+}

@@ -6,11 +6,9 @@ import ../rules/fruit { Basket }
 import ../rules/reading
 import ../rules/values { Swap }
 
-type Lean = level | left | right | unsure
-
 pub view Scales(chart: Chart, swap: Swap, person: Person) {
   <svg
-    class="scales lean-{lean(chart, swap).name}"
+    class="scales lean-{reading.lean(chart, swap).name}"
     viewBox="-230 -18 460 150"
     role="group"
     aria-label="Scales"
@@ -22,6 +20,7 @@ pub view Scales(chart: Chart, swap: Swap, person: Person) {
       <path class="pole" d="M-137 0Q0-10 137 0"/>
     </g>
     <circle class="pivot" cy="-4" r="7"/>
+    <text class="doubt" y="30" aria-hidden="true">"?"</text>
   </svg>
 }
 
@@ -35,15 +34,4 @@ view Pan(basket: Basket, chart: Chart, person: Person) {
       <text y="111">"worth " <tspan>{worth.in_words()}</tspan> " to {person.title}"</text>
     }
   </g>
-}
-
-// The scales only settle once the chart is sure which way they'd go.
-fn lean(chart: Chart, swap: Swap) -> Lean {
-  turned = Swap { give: swap.get, get: swap.give }
-  match (reading.forecast(chart, swap), reading.forecast(chart, turned)) {
-    (:sure_yes, :sure_yes) => :level
-    (:sure_yes, _) => :left
-    (:sure_no, _) => :right
-    else => :unsure
-  }
 }
