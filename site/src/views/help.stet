@@ -18,11 +18,13 @@ pub view Help(on.close) {
       </dd>
       <dt>"The chart keeps track."</dt>
       <dd>
-        "It crosses off each value that the answers contradict. A taller bar fits more of the combinations that are left."
+        "It crosses off each value that the answers contradict. A taller bar fits more of the combinations that are left. The percentage for an offer counts the combinations left, and isn't the trader's real chance of saying yes."
       </dd>
       <dt>"Each offer moves the sun."</dt>
+      <dd>"Finish by noon for three stars, by sunset for two, or any time after for one."</dd>
+      <dt>"You can get stuck."</dt>
       <dd>
-        "Finish by noon for three stars, by sunset for two, or any time after for one. Every market can be solved."
+        "Every market can be solved from the start of a day, but overpaying can put the list out of reach without the page noticing. “Start over” is the way out."
       </dd>
     </dl>
     <footer><button class="primary" on.click={on.close()}>"Back to the boats"</button></footer>
