@@ -62,6 +62,7 @@ Stars and saved games:
 - A journal that has any games reads back just as it was written.
 - Once a damaged journal has been split into games, each market gets its own if that can be read and no other game has its number, and otherwise gets none. Just the markets that have lost a game are marked as damaged, and the text of each lost game is kept. The splitting, and finding a damaged game's number, are only tested.
 - No market that has a game is marked as damaged. A move or a wipe leaves the other markets' marks, and the kept text, alone.
+- The list off the map has just the markets above a given number that have moves or are marked as damaged, each once and lowest first. That the map passes 12 is only tested.
 
 No proof covers what a view draws, or whether it passes the rules the right trader and baskets. One is about the page itself: it only wipes a game after you've said yes in a dialog. That assumes that pages behave as Stet's model of them says.
 
@@ -109,4 +110,4 @@ A lost game's text stays in the journal for good, under `damage`. A journal that
 - site/src/progress.stet saves each game as its moves, which are replayed through the rules. So a change to builder.stet or to the search in dead_end.stet can change what saved games mean, and the fingerprints in their tests watch for that. rules/journal.stet reads what was saved, damaged or not.
 - site/src/views has the screens, and site/src/art has the drawings.
 
-The page uses Stet's look, dialogs, tabs and icons. It leaves out extra/data_table, since its lists are a few lines of pictures with nothing to sort or search. It leaves out toasts too, since an answer belongs beside its trader and should stay until the next offer.
+The page uses Stet's look, dialogs, tabs and icons. It leaves out extra/data_table, since its lists are pictures and links in a fixed order, with nothing to sort or search. The one that can grow long, under the river, uses a loop's `row_height`. It leaves out toasts too, since an answer belongs beside its trader and should stay until the next offer.

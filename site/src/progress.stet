@@ -35,6 +35,8 @@ fn addressed_number() -> Number? { Number.of(try router.query("market")?.to_int(
 
 pub fn stars_at(market: Number) -> Stars { @journal.stars_at(market) }
 
+pub fn played_after(last: Int) -> List<Number> { @journal.played_after(last) }
+
 pub fn record(seen: Bookmark, move: Move) {
   bring_earlier_games()
   @saved.change(it => it.record(seen, move))

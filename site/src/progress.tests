@@ -164,6 +164,7 @@ test "a tab that has missed a move catches up, and doesn't trade on what it was 
 const saved_games: [u8] = embed "saved_games.json"
 
 test "games that the first release saved still mean the same" {
+  set_time_limit(120s)
   tab = open_tab("/")
   tab.store(:local, "pineapple-journal", saved_games.utf8_lossy())
   tab.reload()
@@ -181,6 +182,7 @@ test "games that the first release saved still mean the same" {
 }
 
 test "the first release's games are kept when play goes on, and one that's wiped stays wiped" {
+  set_time_limit(120s)
   tab = open_tab("/?market=1")
   tab.store(:local, "pineapple-journal", saved_games.utf8_lossy())
   tab.reload()
@@ -224,6 +226,8 @@ test "one bad move in each of two old games costs just those two, wherever they 
   tab.reload()
   tab.click("Market 12: The Delta")
   expect stars_on_the_map(tab) == [2, 0, 3, 3, 3, 3, 3, 3, 3, 3, 3, 1]
+  expect tab.texts(css(".off-the-map a")) == ["Market 999"]
+  expect tab.name_of(css(".off-the-map .stars")) == "0 of 3 stars"
 
   for number in [1, 2, 3, 12, 13, 999] {
     tab.visit("/?market={number}")

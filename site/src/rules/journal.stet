@@ -114,6 +114,24 @@ fn is_placed(game: SavedGame, games: [SavedGame]) -> Bool {
 
 pub fn Journal.moves_at(self, number: Number) -> List<Move> { @moves.get(number) else [] }
 
+// The markets after this one that have a saved game, damaged or not, lowest first.
+pub fn Journal.played_after(self, last: Int) -> List<Number> {
+  claim every number: Number {
+    result.has(number)
+      == (number > last and (not @moves_at(number).is_empty() or @damage.markets.has(number)))
+  }
+
+  claim every i in 1..result.size { result[i - 1] < result[i] }
+
+  var played = List<Number>()
+  for number in 1..=builder.last_number {
+    has_moves = @moves.get(number) is some(moves) and not moves.is_empty()
+    if number > last and (has_moves or @damage.markets.has(number)) { played.push(number) }
+  }
+
+  played
+}
+
 // A game as it stood when the player looked at it. Another tab may play on while this one is still
 // asking a question, so every change has to say which game it was meant for.
 pub type Bookmark { number: Number, moves: List<Move> }

@@ -42,6 +42,10 @@ b {
 a:hover b { scale: 1.12 }
 a[aria-current] b { background: var(--gold) }
 
+/* However long the list under the river is, the buttons stay in sight. */
+.has-list { padding-bottom: 0; scroll-padding-bottom: 7.5rem }
+.has-list footer { position: sticky; bottom: 0; margin-top: 0; padding-block: 0.75rem; background: var(--paper) }
+
 @media (width < 44rem) {
   a { padding-inline: 0.8rem; font-size: 0.72rem }
   path { stroke-width: 12 }

@@ -5,16 +5,24 @@ import ../cast { places }
 import ../progress
 import ../rules/builder { Number, last_number }
 import ./day_clock { StarRow }
+import ./off_the_map { OffTheMap }
 
 const stops_in_a_row = 4
 
 pub view RiverMap(on.close) {
+  live elsewhere = progress.played_after(places.size)
+
   fn row_off_the_map() {
     router.push("?market={places.size + 1 + Random.below(last_number - places.size)}")
     on.close()
   }
 
-  <dialog.Dialog class="river-map" aria-label="The river" on.close={on.close()}>
+  <dialog.Dialog
+    class="river-map"
+    class.has-list={not @elsewhere.is_empty()}
+    aria-label="The river"
+    on.close={on.close()}
+  >
     <h2>"The river"</h2>
     <p>"The markets grow as you go downstream. Stop at any of them."</p>
     <nav aria-label="Markets">
@@ -23,6 +31,7 @@ pub view RiverMap(on.close) {
       </svg>
       for number in 1..=places.size { <Stop number={number} on.go={on.close()}/> }
     </nav>
+    if not @elsewhere.is_empty() { <OffTheMap markets={@elsewhere} on.go={on.close()}/> }
     <footer>
       <button on.click={row_off_the_map()}>"Find a market off the map"</button>
       <button on.click={on.close()}>"Close"</button>
