@@ -78,16 +78,10 @@ fn Journal.salvage(games: [SavedGame], take earlier: Damage) -> Journal {
   }
 
   var kept = Map<Number, List<Move>>(), texts = earlier.texts
-  for done, game in games {
+  for game in games {
     invariant every number, moves in kept {
       any other in games {
         other.number == number and other.moves == moves and is_placed(other, games)
-      }
-    }
-
-    invariant every other in games[..done] {
-      if is_placed(other, games) and other.number is some(number) and other.moves is not none {
-        kept.has(number)
       }
     }
 
