@@ -17,7 +17,7 @@ It's written in Stet, whose pages are experimental. It needs Node 22.15 or later
 
 1. **A market that's played afresh can earn three stars,** even after its answer has been seen.
 2. **The page can miss a dead end.** In market 1, giving Mali 9 pineapples for 1 lime leaves no way to win, and the day goes on. "How to play" warns everyone of that in the same words, and says that "Start over" is the way out.
-3. **The percentage is a share of the chart.** It counts the combinations that are left, and isn't the trader's real chance of saying yes, as "How to play" says. Traders tend to think little of the fruit that they have heaps of.
+3. **The percentage is a share of the chart.** It counts the combinations that are left, and isn't the trader's real chance of saying yes, since traders tend to think little of the fruit that they have heaps of. "How to play" says that it's only a count.
 4. **The map lists the games off it.** Under the river is a link to each market above 12 that has a saved game, lowest first, with the stars won. One that's unfinished, given up or damaged has none lit. One that was only opened, or was wiped and not played since, isn't listed.
 5. **The scales only settle on what's certain:** level, your side or the trader's, when all the values left on the chart agree. If those allow both even and more, but never less, they waver between level and your side. Otherwise they waver both ways. For a player who has asked for less motion, a question mark takes the place of the wavering.
 6. **A game that can't be read costs just its own market,** whichever release saved it. That market starts afresh, and shows a warning until the next move there. The damaged text stays in the browser's storage. [Damaged games](#damaged-games) has the limits.
@@ -60,7 +60,7 @@ Stars and saved games:
 - Recording a move adds it to the end of that market's game. Only a game that's been won can be wiped. Neither touches another market's.
 - Both take a bookmark of the game, and do nothing if it has changed since, as it may have in another tab. That the page takes the bookmark before it asks you a question is only tested.
 - A journal that has any games reads back just as it was written.
-- Once a damaged journal has been split into games, each market gets its own if that can be read and no other game has its number, and otherwise gets none. Just the markets that have lost a game are marked as damaged, and the text of each lost game is kept. The splitting, and finding a damaged game's number, are only tested.
+- Once a damaged journal has been split into games, each market gets its own if that can be read and no other game has its number, and otherwise gets none. Just the markets that have lost a game are marked as damaged, and the text of each lost game is kept. Splitting the text, finding a damaged game's number, and putting the journal back together are only tested.
 - No market that has a game is marked as damaged. A move or a wipe leaves the other markets' marks, and the kept text, alone.
 - The list off the map has just the markets above a given number that have moves or are marked as damaged, each once and lowest first. That the map passes 12 is only tested.
 

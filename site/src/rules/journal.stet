@@ -57,7 +57,8 @@ fn Journal.salvage(games: [SavedGame], take earlier: Damage) -> Journal {
   // A market gets its own game and no other, whatever has become of the rest.
   claim every game in games {
     if game.number is some(number) {
-      result.moves.get(number) == (if is_placed(game, games) { game.moves } else { none })
+      result.moves.get(number)
+        == (if games.count(other => other.number == number) == 1 { game.moves } else { none })
     }
   }
 
@@ -74,7 +75,7 @@ fn Journal.salvage(games: [SavedGame], take earlier: Damage) -> Journal {
 
   claim every text in earlier.texts { result.damage.texts.has(text) }
   claim every game in games {
-    (is_placed(game, games) and game.moves is not none) or result.damage.texts.has(game.text)
+    (game.number is some(number) and result.moves.has(number)) or result.damage.texts.has(game.text)
   }
 
   var kept = Map<Number, List<Move>>(), texts = earlier.texts
