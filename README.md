@@ -18,9 +18,24 @@ It's written in Stet, whose pages are experimental. It needs Node 22.15 or later
 1. **A market that's played afresh can earn three stars,** even after its answer has been seen.
 2. **The page can miss a dead end.** In market 1, giving Mali 9 pineapples for 1 lime leaves no way to win, and the day goes on. "How to play" warns everyone of that in the same words, and says that "Start over" is the way out.
 3. **The percentage is a share of the chart.** It counts the combinations that are left, and isn't the trader's real chance of saying yes, since traders tend to think little of the fruit that they have heaps of. "How to play" says that it's only a count.
-4. **The map lists the games off it.** Under the river is a link to each market above 12 that has a saved game, lowest first, with the stars won. One that's unfinished, given up or damaged has none lit. One that was only opened, or was wiped and not played since, isn't listed.
+4. **The map lists the games off it.** Under the river is a link to each market above 12 that has a saved game or a plan, lowest first, with the stars won. One that's unfinished, given up or damaged has none lit. One that was only opened, or was wiped and not played since, isn't listed.
 5. **The scales only settle on what's certain:** level, your side or the trader's, when all the values left on the chart agree. If those allow both even and more, but never less, they waver between level and your side. Otherwise they waver both ways. For a player who has asked for less motion, a question mark takes the place of the wavering.
 6. **A game that can't be read costs just its own market,** whichever release saved it. That market starts afresh, and shows a warning until the next move there. The damaged text stays in the browser's storage. [Damaged games](#damaged-games) has the limits.
+
+## Plans
+
+While the day lasts, each market has a plan of up to 12 steps. A step is one swap with one trader, with fruit in both baskets. Steps can be changed, removed and reordered, and the page never trims one to make it fit.
+
+- **A step** is judged as if every earlier one had been accepted: by what the boats would then hold, and by its trader's chart, narrowed by their earlier steps. It's blocked if it's a sure no or needs fruit that wouldn't be there, and then the later ones aren't judged. Steps after the list would be full aren't needed, and count for nothing.
+- **The whole plan,** unless it's empty or blocked, shows what the list would still lack, or else the stars, counting today's offers and one for each needed step. Its percentage is the steps' exact shares multiplied, rounded once with halves up, and kept from 1 to 99. It's only called sure if every needed step is a sure yes.
+- **One button offers the first step,** unless that's blocked, and makes one ordinary offer for each press. A yes to exactly the first step takes it off the plan, however it was offered. Any other answer leaves the steps alone.
+- **A plan is saved with its market,** and lasts through a new day. It's put away while the day is over, and "Play it afresh" wipes it. A market off the map that has only a plan is listed under the river, with no stars.
+- **A plan that can't be read** is dropped, and its market warns of that until you next plan or move there. It costs no game and no other plan.
+
+Two things must always hold:
+
+1. A plan that's called sure, and fills the list, really does win when its steps are offered in order, with the stars that it showed.
+2. Planning is free, and tells no secrets. It never moves fruit or the sun, or changes a real chart. All that it shows comes from the boats, the list and the answers so far.
 
 ## The rules that it keeps
 
