@@ -70,6 +70,13 @@ pub fn Chart.after(self, answer: Answer) -> Chart {
   Chart { possible: @possible.filter(values => values.accepts(answer.swap) == answer.is_yes) }
 }
 
+// The same, after several more.
+pub fn Chart.after_all(self, answers: [Answer]) -> Chart {
+  claim result.possible == @possible.filter(values => fits(values, answers))
+
+  Chart { possible: @possible.filter(values => fits(values, answers)) }
+}
+
 // Counts the possibilities that give this fruit each value, from 1 up. A count of 0 is crossed off.
 pub fn Chart.row(self, fruit: Fruit) -> [Int; top_value] {
   claim every value: Value {
