@@ -26,6 +26,11 @@ view Page() {
         "This market's saved game couldn't be read, so it starts afresh."
       </div>
     }
+    if progress.is_plan_damaged {
+      <div class="alert warning" role="alert" key={progress.number}>
+        "This market's saved plan couldn't be read, so it's been dropped."
+      </div>
+    }
     <MarketDay key={progress.number} number={progress.number}/>
     <dialog.ConfirmDialog/>
   </main>

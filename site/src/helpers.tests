@@ -30,3 +30,26 @@ pub fn win(tab: BrowserTab) {
   offer(tab, "Arun", "4 pineapples", "8 coconuts")
   offer(tab, "Mali", "5 coconuts", "10 limes")
 }
+
+pub fn verdicts(tab: BrowserTab) -> List<Text> { tab.texts(css(".planned .verdict")) }
+
+pub fn total(tab: BrowserTab) -> Text { tab.texts(css(".plan .total")).join("") }
+
+pub fn says_yes(percent: Int) -> Text { "{percent}% of the chart says yes." }
+
+// Gives words such as "1. Arun: 4 pineapples for 8 coconuts" for each step of the plan.
+pub fn steps(tab: BrowserTab) -> List<Text> {
+  titles = tab.texts(css(".planned .deal b"))
+  List.filled_by(titles.size, i => {
+    line = ".steps > :nth-child({i + 1}) .deal .basket-line"
+    "{titles[i]}: {tab.name_of(css("{line}:first-child"))} for {tab.name_of(css("{line}:last-child"))}"
+  })
+}
+
+// What the player's boat would hold after a step. The first is 1.
+pub fn leaves(tab: BrowserTab, step: Int) -> Text {
+  tab.name_of(css(".steps > :nth-child({step}) .leaves .basket-line"))
+}
+
+pub const the_loop: List<Text> =
+  ["1. Arun: 4 pineapples for 8 coconuts", "2. Mali: 5 coconuts for 10 limes"]

@@ -1,8 +1,10 @@
 // The saved journal, which market is open, and how the game there stands.
 import router
 import storage
+import ./plans
 import ./rules/builder { Number }
 import ./rules/journal { Bookmark, Journal }
+import ./rules/plan { Plan }
 import ./rules/score { Stars }
 import ./rules/visit { Move, Visit }
 
@@ -27,6 +29,10 @@ pub live sight = @open_visit.sight()
 pub live solution = @open_visit.solution()
 pub live bookmark = @journal.bookmark(@number)
 pub live is_damaged_here = @journal.damage.markets.has(@number)
+
+live saved_plan = plans.at(@number, @sight.opening)
+pub live plan = @saved_plan else Plan()
+pub live is_plan_damaged = @saved_plan is none
 
 pub live has_unplaced_damage = @journal.damage.is_unplaced
   or (if @has_saved { @saved.is_unreadable } else { @earlier.is_unreadable })

@@ -31,6 +31,12 @@ pub fn Boats.cargo(self) -> Cargo {
   Cargo { hold: @hold, stocks: @traders.map(trader => trader.stock) }
 }
 
+pub fn Cargo.all_fruit(self) -> Basket {
+  var all = @hold
+  for stock in @stocks { all = all.plus(stock) }
+  all
+}
+
 // An offer can only be made with fruit that both sides really have.
 pub fn Boats.allows(self, offer: Offer) -> Bool {
   0 <= offer.to < @traders.size

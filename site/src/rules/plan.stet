@@ -1,5 +1,6 @@
 // The swaps that a player means to offer, in order. Nothing here asks whether they would work.
-import ./boats { Offer }
+import json { Json }
+import ./boats { Cargo, Offer }
 import ./sight { Entry }
 import ./values { Swap }
 
@@ -7,12 +8,15 @@ pub const most_steps = 12
 
 // The id tells two equal swaps apart, and stays with its step when that's moved or changed.
 pub data Step { id: Int, offer: Offer } where has_both_baskets(offer.swap)
+pub Step is Json
 
 pub type Plan { pub readonly steps: List<Step> }
   claim @steps.size <= most_steps
   claim every later in 0..@steps.size {
     every earlier in 0..later { @steps[earlier].id != @steps[later].id }
   }
+
+pub Plan is Json { is_saved = true }
 
 // A change names its step in full, and does nothing if that has gone or been changed, as it may
 // have been in another tab.
@@ -21,6 +25,17 @@ pub type Change = add(Offer) | rewrite(Step, Offer) | remove(Step) | move(Step, 
 pub fn has_both_baskets(swap: Swap) -> Bool { not swap.give.is_empty() and not swap.get.is_empty() }
 
 pub fn Plan.new() -> Plan { Plan { steps: [] } }
+
+// Returns none unless the text is a plan that could have been picked from these boats.
+pub fn Plan.read(text: Str, opening: Cargo) -> Plan? {
+  plan = try json.try_decode<Plan>(text)
+  all = opening.all_fruit()
+  is_sound = plan.offers().all(offer => {
+    0 <= offer.to < opening.stocks.size and all.covers(offer.swap.give) and all.covers(offer.swap.get)
+  })
+
+  if is_sound { plan } else { none }
+}
 
 pub fn Plan.offers(self) -> List<Offer> { @steps.map(step => step.offer) }
 

@@ -22,11 +22,7 @@ pub data Sight {
 } where (stage == :filled) == cargo.hold.covers(list)
 
 // The kinds of fruit that anyone here has.
-pub fn Sight.fruits(self) -> List<Fruit> {
-  var all = @opening.hold
-  for stock in @opening.stocks { all = all.plus(stock) }
-  all.kinds()
-}
+pub fn Sight.fruits(self) -> List<Fruit> { @opening.all_fruit().kinds() }
 
 // The fruits whose values have to be found out, which is all but the yardstick.
 pub fn Sight.unknown_fruits(self) -> List<Fruit> { @fruits().filter(fruit => fruit != :pineapple) }

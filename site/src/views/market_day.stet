@@ -9,6 +9,7 @@ import ../rules/draft
 import ../rules/fruit { Basket }
 import ../rules/score
 import ../rules/values { Swap }
+import ../rules/verdict { Walk }
 import ../rules/visit { Move }
 import ./chart_panel { ChartPanel }
 import ./ending { Ending }
@@ -16,6 +17,7 @@ import ./errand_panel { ErrandPanel }
 import ./masthead { Masthead }
 import ./moorings { Moorings }
 import ./offer_panel { OfferPanel }
+import ./plan_panel { PlanPanel }
 
 pub view MarketDay(number: Number) {
   var chosen = 0
@@ -28,6 +30,8 @@ pub view MarketDay(number: Number) {
     to: @chosen,
     swap: draft.within(@picked, @sight.cargo.hold, @sight.cargo.stocks[@chosen]),
   }
+
+  live walk = Walk(@sight, progress.plan.offers())
 
   // The chart only looks ahead once there's fruit in both baskets.
   live weighed: Swap? = if @sight.obstacle(@offer) is none { @offer.swap } else { none }
@@ -67,6 +71,7 @@ pub view MarketDay(number: Number) {
         on.offer={make_offer()}
         on.next_boat={row_to((@chosen + 1) % @people.size)}
       />
+      <PlanPanel sight={@sight} people={@people} steps={progress.plan.steps} walk={@walk}/>
     } else {
       <Ending
         number={number}

@@ -1,0 +1,61 @@
+import test_tabs { BrowserTab, css, open_tab, role }
+import ./helpers { cargo, leaves, offer, says_yes, steps, the_loop, total, verdicts }
+
+with test_tabs
+
+// This is how the first release with plans saved them, so don't edit it to suit the code.
+const saved_loop = `{"steps":[`
+  + `{"id":0,"offer":{"to":1,"swap":{"give":{"counts":[4,0,0,0,0]},"get":{"counts":[0,0,8,0,0]}}}},`
+  + `{"id":1,"offer":{"to":0,"swap":{"give":{"counts":[0,0,5,0,0]},"get":{"counts":[0,0,0,10,0]}}}}`
+  + `]}`
+
+const saved_step = `{"steps":[`
+  + `{"id":0,"offer":{"to":0,"swap":{"give":{"counts":[1,0,0,0,0]},"get":{"counts":[0,0,0,1,0]}}}}`
+  + `]}`
+
+const warning = "This market's saved plan couldn't be read, so it's been dropped."
+
+test "a saved plan shows in its own market, and no other" {
+  tab = open_tab("/")
+  expect steps(tab) == []
+  tab.store(:unsent, "pineapple-plan-1", saved_loop)
+  if each(false, true) { tab.reload() }
+  expect steps(tab) == the_loop and verdicts(tab) == [says_yes(25), says_yes(25)]
+  expect leaves(tab, 2) == "6 pineapples, 3 coconuts and 10 limes"
+  expect total(tab) == "6% of the combinations accept every step. It fills the list."
+  tab.visit("/?market=2")
+  expect steps(tab) == [] and tab.count(role(:alert)) == 0
+}
+
+test "however a plan is damaged, it's dropped with a warning, and costs no game or other plan" {
+  set_time_limit(120s)
+  tab = open_tab("/?market=1")
+  offer(tab, "Arun", "1 pineapple", "2 coconuts")
+  tab.store(:unsent, "pineapple-plan-2", saved_step)
+  thirteen =
+    List.filled_by(13, id => saved_step[10..saved_step.size - 2].replace(`"id":0`, "\"id\":{id}"))
+  for damaged in [
+    "",
+    "null",
+    saved_loop.first_bytes(100),
+    saved_loop.replace("steps", "stops"),
+    saved_loop.replace("give", "gave"),
+    saved_loop.replace(`"id":1`, `"id":0`),
+    saved_loop.replace(`"to":1`, `"to":2`),
+    saved_loop.replace(`"to":1`, `"to":-1`),
+    saved_loop.replace("[4,", "[0,"),
+    saved_loop.replace("[4,", "[-4,"),
+    saved_loop.replace("[4,", "[4000000000000000,"),
+    `{"steps":[` + thirteen.join(",") + "]}",
+  ] {
+    tab.store(:unsent, "pineapple-plan-1", `{"steps":[` + thirteen[..12].join(",") + "]}")
+    expect tab.count(css(".planned")) == 12 and tab.count(css(".alert")) == 0
+    tab.store(:unsent, "pineapple-plan-1", damaged)
+    expect tab.texts(role(:alert)) == [warning] and steps(tab) == []
+  }
+
+  tab.reload()
+  expect tab.texts(role(:alert)) == [warning] and cargo(tab, 0) == "9 pineapples and 2 coconuts"
+  tab.visit("/?market=2")
+  expect tab.count(css(".planned")) == 1 and tab.count(css(".alert")) == 0
+}

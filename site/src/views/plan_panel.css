@@ -1,0 +1,18 @@
+.plan { grid-column: 1 / -1; grid-row: 2; outline: none }
+.plan > header { flex-wrap: wrap; gap: 0.4rem 1rem }
+
+p { margin: 0; color: var(--faded); line-height: 1.4 }
+b { color: var(--ink) }
+b.yes { color: var(--yes) }
+b.no { color: var(--no) }
+
+.total { flex: 1 1 14rem }
+.outcome :global(svg) { display: inline-block; vertical-align: bottom }
+
+.steps { display: grid; grid-template-columns: repeat(auto-fill, minmax(min(17rem, 100%), 1fr)); gap: 0.5rem; margin: 0; padding: 0; list-style: none }
+.planned { display: grid; flex: 1; align-content: start; gap: 0.15rem; min-width: 0; font-size: 0.9rem }
+.deal { display: flex; flex-wrap: wrap; align-items: center; gap: 0 0.5rem; color: var(--ink); font-size: 1rem }
+
+@media (width < 44rem) {
+  .plan { grid-row: auto }
+}

@@ -1,0 +1,95 @@
+// The plan's steps, and what they come to.
+import ../cast { Person }
+import ../rules/fruit { Basket }
+import ../rules/plan { Step }
+import ../rules/sight { Sight }
+import ../rules/summary { Summary }
+import ../rules/verdict { Verdict, Walk }
+import ./basket_view { BasketLine, SwapLine }
+import ./day_clock { StarRow }
+
+data Row { step: Step, number: Int, person: Person, verdict: Verdict }
+
+pub view PlanPanel(sight: Sight, people: List<Person>, steps: List<Step>, walk: Walk) {
+  live rows = List.filled_by(steps.size, i => Row {
+    step: steps[i],
+    number: i + 1,
+    person: people[steps[i].offer.to],
+    verdict: walk.verdicts[i],
+  })
+
+  <section class="panel plan" aria-label="Your plan">
+    <header>
+      <h2>"Your plan"</h2>
+      <p class="total" aria-live="polite" aria-atomic="true">
+        if summary.sum_up(sight, walk) is some(total) {
+          <Total total={total}/>
+        } else if @rows.first_where(row => row.verdict.is_blocked()) is some(row) {
+          <b class="no">"Blocked at step {row.number}."</b>
+        } else {
+          "Try out a chain of swaps before you're bound to it. Planning is free."
+        }
+      </p>
+    </header>
+    if not steps.is_empty() {
+      <ul class="steps">
+        for row in @rows key row.step.id { <li><Card row={row}/></li> }
+      </ul>
+    }
+  </section>
+}
+
+view Total(total: Summary) {
+  <span class="odds">
+    if total.forecast is :open(percent) {
+      <b>"{percent}%"</b> " of the combinations accept every step."
+    } else {
+      <b class="yes">"The plan is sure."</b>
+    }
+  </span>
+  " "
+  <span class="outcome">
+    match total.outcome {
+      :lacks(missing) => "The list would still lack {missing.in_words()}."
+      :fills(stars) => {
+        "It fills the list. " <StarRow stars={stars}/>
+      }
+    }
+  </span>
+}
+
+view Card(row: Row) {
+  <div
+    class="planned"
+    class.blocked={row.verdict.is_blocked()}
+    class.idle={row.verdict is :unjudged | :not_needed}
+  >
+    <p class="deal"><b>"{row.number}. {row.person.title}"</b> <SwapLine swap={row.step.offer.swap}/></p>
+    <p class="verdict"><VerdictLine verdict={row.verdict} person={row.person}/></p>
+    if row.verdict is :weighed(_, hold) { <p class="leaves">"Leaves you " <BasketLine basket={hold}/></p> }
+  </div>
+}
+
+pub view VerdictLine(verdict: Verdict, person: Person) {
+  match verdict {
+    :weighed(:sure_yes, _) => <b class="yes">"A sure yes."</b>
+    :weighed(:open(percent), _) => {
+      <b>"{percent}%"</b> " of the chart says yes."
+    }
+    :weighed(:sure_no, _) => {
+      <b class="no">"Blocked:"</b> " a sure no from {person.title}."
+    }
+    :short(yours, theirs) => {
+      <b class="no">"Blocked:"</b> " {shortage(yours, theirs, person)}."
+    }
+    :unjudged => "Not judged, as an earlier step is blocked."
+    :not_needed => "Not needed, as the list would be full."
+  }
+}
+
+fn shortage(yours: Basket, theirs: Basket, person: Person) -> Text {
+  var parts = List<Text>()
+  if not yours.is_empty() { parts.push("your boat lacks {yours.in_words()}") }
+  if not theirs.is_empty() { parts.push("{person.title}'s boat lacks {theirs.in_words()}") }
+  parts.join(", and ")
+}
