@@ -15,6 +15,9 @@
   --gold: #fbbf2d;
   --yes: #14795a;
   --no: #bd4326;
+  --plan-paper: #edf5fd;
+  --pencil: #2a5a9a;
+  --set-aside-bar: #e4dfd0;
   --open-bar: #7fb3c4;
   --yes-bar: #1b8a68;
   --no-bar: #f3a183;

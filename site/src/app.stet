@@ -1,6 +1,7 @@
 import site
 import widgets/dialog
 import ./art/fruit_art { FruitShapes }
+import ./plans
 import ./progress
 import ./views/market_day { MarketDay }
 
@@ -10,7 +11,8 @@ const config = site.Config { base: "./" }
 claim before progress.forget(_) { dialog.confirm returned true }
 
 // Nothing else writes to the journal, so nothing else can take back a move.
-claim never uses Storage.set except [progress.record, progress.forget]
+// A plan is only ever written under a key of its own, as plans.stet claims.
+claim never uses Storage.set except [progress.record, progress.forget, plans.change]
 
 view Page() {
   // This takes the focus when the market that had it is left.

@@ -53,3 +53,19 @@ pub fn leaves(tab: BrowserTab, step: Int) -> Text {
 
 pub const the_loop: List<Text> =
   ["1. Arun: 4 pineapples for 8 coconuts", "2. Mali: 5 coconuts for 10 limes"]
+
+pub fn plan_step(tab: BrowserTab, trader: Str, give: Str, get: Str) {
+  tab.click("Plan")
+  fill_baskets(tab, trader, give, get)
+  tab.click("Add to the plan")
+}
+
+pub fn plan_the_loop(tab: BrowserTab) {
+  plan_step(tab, "Arun", "4 pineapples", "8 coconuts")
+  plan_step(tab, "Mali", "5 coconuts", "10 limes")
+}
+
+pub fn offer_outside(tab: BrowserTab, trader: Str, give: Str, get: Str) {
+  tab.click("Real offer")
+  offer(tab, trader, give, get)
+}

@@ -1,5 +1,6 @@
 // The saved plans. Each market's has a key of its own, apart from the journal, so that no damage to
 // one can cost a game or another plan.
+import json
 import storage
 import ./rules/boats { Cargo }
 import ./rules/builder { Number }
@@ -10,6 +11,9 @@ const prefix = "pineapple-plan-"
 // A slot can't follow the open market from key to key, so the texts are kept here.
 var stored = read_all()
 live other_tabs = storage.watch(prefix, on.outside_change: @stored = read_all())
+
+// What storage has refused lasts until the page closes. None stands for a plan that was emptied.
+var unsaved = Map<Number, Text?>()
 
 fn key_of(number: Number) -> Text { "{prefix}{number}" }
 
@@ -22,7 +26,33 @@ fn read_all() -> Map<Text, Text> {
   texts
 }
 
+fn text_at(number: Number) -> Text? {
+  if @unsaved.get(number) is some(text) { text } else { @stored.get(key_of(number)) }
+}
+
 // Returns none if the market's plan can't be read.
 pub fn at(number: Number, opening: Cargo) -> Plan? {
-  Plan.read(@stored.get(key_of(number)) else return Plan(), opening)
+  Plan.read(text_at(number) else return Plan(), opening)
+}
+
+pub fn is_unsaved(number: Number) -> Bool { @unsaved.has(number) }
+
+// Changes the newest plan, which another tab may have saved. One that can't be read is replaced.
+pub fn change(number: Number, opening: Cargo, make_change: fn(edit Plan)) {
+  @stored = read_all()
+  var changed = at(number, opening) else Plan()
+  make_change(edit changed)
+  save(number, if changed.steps.is_empty() { none } else { json.encode(changed) })
+}
+
+fn save(number: Number, text: Text?) {
+  claim before Storage.set(_, key, _) { key.starts_with(prefix) }
+
+  key = key_of(number)
+  if text == @stored.get(key) or Storage.set(:unsent, key, text) {
+    _ = @unsaved.swap_remove(number)
+    @stored = read_all()
+  } else {
+    @unsaved[number] = text
+  }
 }

@@ -1,5 +1,7 @@
 import test_tabs { BrowserTab, css, open_tab, role }
-import ./helpers { cargo, leaves, offer, says_yes, steps, the_loop, total, verdicts }
+import ./helpers {
+  cargo, leaves, offer, plan_step, plan_the_loop, says_yes, steps, the_loop, total, verdicts,
+}
 
 with test_tabs
 
@@ -58,4 +60,38 @@ test "however a plan is damaged, it's dropped with a warning, and costs no game 
   expect tab.texts(role(:alert)) == [warning] and cargo(tab, 0) == "9 pineapples and 2 coconuts"
   tab.visit("/?market=2")
   expect tab.count(css(".planned")) == 1 and tab.count(css(".alert")) == 0
+}
+
+test "planning saves just the plan, which outlasts a reload and a visit elsewhere" {
+  tab = open_tab("/")
+  plan_the_loop(tab)
+  expect tab.stored(:unsent, "pineapple-plan-1") == saved_loop
+  expect tab.stored(:unsent, "pineapple-journal") is none
+  tab.visit("/?market=2")
+  tab.reload()
+  tab.visit("/?market=1")
+  expect steps(tab) == the_loop
+}
+
+test "two tabs add to one plan, even if one has missed the other's step" {
+  (first, second) = (open_tab("/"), open_tab("/"))
+  plan_step(first, "Arun", "4 pineapples", "8 coconuts")
+  plan_step(second, "Mali", "5 coconuts", "10 limes")
+  expect steps(first) == the_loop
+
+  second.store(:unsent, "pineapple-plan-1", saved_step, is_heard: false)
+  plan_step(second, "Arun", "1 pineapple", "1 coconut")
+  expect steps(second) == ["1. Mali: 1 pineapple for 1 lime", "2. Arun: 1 pineapple for 1 coconut"]
+}
+
+test "a plan that can't be saved says so, and is saved by a later change" {
+  tab = open_tab("/")
+  tab.set_storage_full(true)
+  plan_step(tab, "Arun", "4 pineapples", "8 coconuts")
+  expect steps(tab) == the_loop[..1] and tab.count(css(".plan .alert")) == 1
+  tab.set_storage_full(false)
+  plan_step(tab, "Mali", "5 coconuts", "10 limes")
+  expect tab.count(css(".plan .alert")) == 0
+  tab.reload()
+  expect steps(tab) == the_loop
 }

@@ -4,7 +4,7 @@ import storage
 import ./plans
 import ./rules/builder { Number }
 import ./rules/journal { Bookmark, Journal }
-import ./rules/plan { Plan }
+import ./rules/plan { Change, Plan }
 import ./rules/score { Stars }
 import ./rules/visit { Move, Visit }
 
@@ -33,6 +33,7 @@ pub live is_damaged_here = @journal.damage.markets.has(@number)
 live saved_plan = plans.at(@number, @sight.opening)
 pub live plan = @saved_plan else Plan()
 pub live is_plan_damaged = @saved_plan is none
+pub live is_plan_unsaved = plans.is_unsaved(@number)
 
 pub live has_unplaced_damage = @journal.damage.is_unplaced
   or (if @has_saved { @saved.is_unreadable } else { @earlier.is_unreadable })
@@ -51,6 +52,10 @@ pub fn record(seen: Bookmark, move: Move) {
 pub fn forget(seen: Bookmark) {
   bring_earlier_games()
   @saved.change(it => it.forget(seen))
+}
+
+pub fn change_plan(change: Change) {
+  plans.change(@number, @sight.opening, it => it.apply(change))
 }
 
 fn bring_earlier_games() {

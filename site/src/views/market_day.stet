@@ -7,6 +7,7 @@ import ../rules/boats { Offer }
 import ../rules/builder { Number }
 import ../rules/draft
 import ../rules/fruit { Basket }
+import ../rules/plan { most_steps }
 import ../rules/score
 import ../rules/values { Swap }
 import ../rules/verdict { Walk }
@@ -16,25 +17,51 @@ import ./ending { Ending }
 import ./errand_panel { ErrandPanel }
 import ./masthead { Masthead }
 import ./moorings { Moorings }
-import ./offer_panel { OfferPanel }
+import ./offer_panel { OfferPanel, RealFooter, StepFooter }
 import ./plan_panel { PlanPanel }
 
 pub view MarketDay(number: Number) {
   var chosen = 0
   var picked = Swap {}
+  var wants_to_plan = false
 
   live sight = progress.sight
   live people = List.filled_by(@sight.cargo.stocks.size, boat => cast.person(number, boat))
   live charts = List.filled_by(@people.size, trader => @sight.chart_of(trader))
+  live person = @people[@chosen]
+
+  live steps = progress.plan.steps
+  live walk = Walk(@sight, progress.plan.offers())
+  live is_planning = @wants_to_plan and @sight.stage == :haggling
+  live earlier = @steps.size
+  live setting = if @is_planning { some(@walk.setting(@earlier, @chosen)) } else { none }
+
+  // A real offer is fitted to the boats, but a step is never trimmed.
   live offer = Offer {
     to: @chosen,
-    swap: draft.within(@picked, @sight.cargo.hold, @sight.cargo.stocks[@chosen]),
+    swap: if @is_planning {
+      @picked
+    } else {
+      draft.within(@picked, @sight.cargo.hold, @sight.cargo.stocks[@chosen])
+    },
   }
 
-  live walk = Walk(@sight, progress.plan.offers())
-
   // The chart only looks ahead once there's fruit in both baskets.
-  live weighed: Swap? = if @sight.obstacle(@offer) is none { @offer.swap } else { none }
+  live can_be_weighed = if @is_planning {
+    plan.has_both_baskets(@offer.swap)
+  } else {
+    @sight.obstacle(@offer) is none
+  }
+
+  live weighed: Swap? = if @can_be_weighed { @offer.swap } else { none }
+
+  live title: Text = if not @is_planning {
+    "Make {@person.title} an offer"
+  } else if @earlier == most_steps {
+    "The plan is full"
+  } else {
+    "Plan step {@earlier + 1} with {@person.title}"
+  }
 
   // The player's basket comes along to the next boat, but the trader's stays behind.
   fn row_to(trader: Int) {
@@ -50,6 +77,28 @@ pub view MarketDay(number: Number) {
 
   fn leave(move: Move) {
     progress.record(progress.bookmark, move)
+    put_baskets_away()
+  }
+
+  fn put_baskets_away() {
+    @picked = Swap {}
+    @wants_to_plan = false
+  }
+
+  // An offer can become a step, but fruit that was picked for a step is never left ready to offer.
+  fn set_planning(is_wanted: Bool) {
+    if is_wanted == @is_planning { return }
+    @picked = if is_wanted { @offer.swap } else { Swap {} }
+    @wants_to_plan = is_wanted
+  }
+
+  fn begin_step() {
+    set_planning(true)
+    Window.focus("baskets")
+  }
+
+  fn keep_step() {
+    progress.change_plan(:add(@offer))
     @picked = Swap {}
   }
 
@@ -60,18 +109,38 @@ pub view MarketDay(number: Number) {
     <Moorings sight={@sight} people={@people} chosen={@chosen} on.choose={row_to(value)}/>
   </div>
   <div class="deck" tabindex="-1">
-    <ErrandPanel sight={@sight} is_first_market={number == 1} on.leave={@picked = Swap {}}/>
+    <ErrandPanel sight={@sight} is_first_market={number == 1} on.leave={put_baskets_away()}/>
     if @sight.stage == :haggling {
       <OfferPanel
-        sight={@sight}
-        person={@people[@chosen]}
-        chart={@charts[@chosen]}
+        title={@title}
+        is_planning={@is_planning}
+        cargo={@setting?.cargo else @sight.cargo}
+        person={@person}
+        chart={@setting?.chart else @charts[@chosen]}
         offer={@offer}
+        on.planning={set_planning(value)}
         on.pick={@picked = value}
-        on.offer={make_offer()}
         on.next_boat={row_to((@chosen + 1) % @people.size)}
-      />
-      <PlanPanel sight={@sight} people={@people} steps={progress.plan.steps} walk={@walk}/>
+      >
+        if @setting is some(setting) {
+          <StepFooter
+            setting={setting}
+            person={@person}
+            offer={@offer}
+            earlier={@earlier}
+            on.keep={keep_step()}
+          />
+        } else {
+          <RealFooter
+            sight={@sight}
+            person={@person}
+            chart={@charts[@chosen]}
+            offer={@offer}
+            on.offer={make_offer()}
+          />
+        }
+      </OfferPanel>
+      <PlanPanel sight={@sight} people={@people} steps={@steps} walk={@walk} on.add={begin_step()}/>
     } else {
       <Ending
         number={number}

@@ -1,6 +1,13 @@
 .offer > header { gap: 0 }
-h2 { flex: 1 }
+h2 { flex: 1; outline: none; scroll-margin-block: 4rem 6rem }
 header button { padding-inline: 0.45rem }
+
+.mode { display: flex; align-items: center; gap: 0.75rem }
+.mode small { color: var(--faded) }
+
+/* A plan is drawn on blue paper, with a dashed edge, so that it can't pass for a real offer. */
+.planning { --paper: var(--plan-paper); --straw: #d6e6f7; --line: #b3c9e2; --faded: #4a5d75; outline: 2px dashed var(--pencil); outline-offset: -7px }
+.planning [aria-pressed="true"], .pencil { background: var(--pencil); color: white }
 
 .trays { display: grid; grid-template-columns: repeat(auto-fit, minmax(min(14rem, 100%), 1fr)); gap: 0.6rem }
 
@@ -17,7 +24,7 @@ footer {
 }
 
 /* Whatever gets the focus is scrolled clear of the footer. */
-header button, .trays :global(button) { scroll-margin-bottom: 6rem }
+.mode button, header button, .trays :global(button) { scroll-margin-bottom: 6rem }
 
 footer button { flex: none; min-height: 2.75rem; padding-inline: 1.25rem; font-size: 1rem; font-weight: 700 }
 .outlook { flex: 1; margin: 0; color: var(--faded); line-height: 1.3 }

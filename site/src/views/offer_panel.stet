@@ -1,30 +1,50 @@
-// Where the player fills two baskets and makes an offer.
+// Where the player fills two baskets, for a real offer or for a step of the plan.
 import icons { Icon }
 import ../cast { Person }
-import ../rules/boats { Offer }
+import ../rules/boats { Cargo, Offer }
 import ../rules/chart { Chart }
+import ../rules/plan { most_steps }
 import ../rules/reading { Forecast }
 import ../rules/values { Swap }
 import ../rules/sight { Obstacle, Sight }
+import ../rules/verdict { Setting }
+import ./plan_panel { VerdictLine }
 import ./scales { Scales }
 import ./tray { Tray }
 
+// The children are a RealFooter or a StepFooter.
 pub view OfferPanel(
-  sight: Sight,
+  title: Str,
+  is_planning: Bool,
+  cargo: Cargo,
   person: Person,
   chart: Chart,
   offer: Offer,
+  children: view(),
+  on.planning: Bool,
   on.pick: Swap,
-  on.offer,
   on.next_boat,
 ) {
-  live obstacle = sight.obstacle(offer)
-  live latest = sight.offers_today().last()
-  live has_just_agreed = @latest is some(entry) and entry.is_yes and entry.offer.to == offer.to
-
-  <section class="panel offer" aria-label="Your offer">
+  <section
+    class="panel offer"
+    class.planning={is_planning}
+    aria-label={if is_planning { "Planning" } else { "Your offer" }}
+  >
+    <div class="mode">
+      <div class="segmented" role="group" aria-label="What the baskets are for">
+        <button class="small" aria-pressed={not is_planning} on.click={on.planning(false)}>
+          "Real offer"
+        </button>
+        <button class="small" aria-pressed={is_planning} on.click={on.planning(true)}>
+          "Plan"
+        </button>
+      </div>
+      <small>
+        if is_planning { "Nothing here is offered." } else { "A yes is binding." }
+      </small>
+    </div>
     <header>
-      <h2>"Make {person.title} an offer"</h2>
+      <h2 id="baskets" tabindex="-1">{title}</h2>
       <button
         class="ghost small"
         aria-label="Empty the baskets"
@@ -38,32 +58,59 @@ pub view OfferPanel(
       </button>
     </header>
     <div class="trays">
-      <Tray swap={offer.swap} side={:give} supply={sight.cargo.hold} on.pick={on.pick(value)}/>
-      <Tray
-        swap={offer.swap}
-        side={:get}
-        supply={sight.cargo.stocks[offer.to]}
-        on.pick={on.pick(value)}
-      />
+      <Tray swap={offer.swap} side={:give} supply={cargo.hold} on.pick={on.pick(value)}/>
+      <Tray swap={offer.swap} side={:get} supply={cargo.stocks[offer.to]} on.pick={on.pick(value)}/>
     </div>
     <Scales chart={chart} swap={offer.swap} person={person}/>
-    <footer>
-      <p class="outlook">
-        if @obstacle is some(obstacle) {
-          <Advice obstacle={obstacle} person={person} has_just_agreed={@has_just_agreed}/>
-        } else {
-          <Outlook forecast={reading.forecast(chart, offer.swap)}/>
-        }
-      </p>
-      <button
-        class="primary"
-        aria-disabled={@obstacle is not none}
-        on.click={if @obstacle is none { on.offer() }}
-      >
-        "Make the offer"
-      </button>
-    </footer>
+    children()
   </section>
+}
+
+pub view RealFooter(sight: Sight, person: Person, chart: Chart, offer: Offer, on.offer) {
+  live obstacle = sight.obstacle(offer)
+  live latest = sight.offers_today().last()
+  live has_just_agreed = @latest is some(entry) and entry.is_yes and entry.offer.to == offer.to
+
+  <footer>
+    <p class="outlook">
+      if @obstacle is some(obstacle) {
+        <Advice obstacle={obstacle} person={person} has_just_agreed={@has_just_agreed}/>
+      } else {
+        <Outlook forecast={reading.forecast(chart, offer.swap)}/>
+      }
+    </p>
+    <button
+      class="primary"
+      aria-disabled={@obstacle is not none}
+      on.click={if @obstacle is none { on.offer() }}
+    >
+      "Make the offer"
+    </button>
+  </footer>
+}
+
+// `earlier` is the number of steps before this one.
+pub view StepFooter(setting: Setting, person: Person, offer: Offer, earlier: Int, on.keep) {
+  live is_ready = earlier < most_steps and plan.has_both_baskets(offer.swap)
+
+  <footer>
+    <p class="outlook">
+      if @is_ready {
+        <VerdictLine verdict={setting.verdict(offer)} person={person}/>
+      } else if earlier == most_steps {
+        "A plan can have {most_steps} steps. Remove one to make room."
+      } else if not offer.swap.give.is_empty() {
+        "Now pick what you'd want from {person.title}."
+      } else if earlier == 0 {
+        "Pick some of your fruit to give."
+      } else {
+        "Pick from what you'd have after step {earlier}."
+      }
+    </p>
+    <button class="pencil" aria-disabled={not @is_ready} on.click={if @is_ready { on.keep() }}>
+      "Add to the plan"
+    </button>
+  </footer>
 }
 
 view Outlook(forecast: Forecast) {

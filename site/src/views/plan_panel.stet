@@ -1,7 +1,8 @@
 // The plan's steps, and what they come to.
 import ../cast { Person }
+import ../progress
 import ../rules/fruit { Basket }
-import ../rules/plan { Step }
+import ../rules/plan { Step, most_steps }
 import ../rules/sight { Sight }
 import ../rules/summary { Summary }
 import ../rules/verdict { Verdict, Walk }
@@ -10,7 +11,7 @@ import ./day_clock { StarRow }
 
 data Row { step: Step, number: Int, person: Person, verdict: Verdict }
 
-pub view PlanPanel(sight: Sight, people: List<Person>, steps: List<Step>, walk: Walk) {
+pub view PlanPanel(sight: Sight, people: List<Person>, steps: List<Step>, walk: Walk, on.add) {
   live rows = List.filled_by(steps.size, i => Row {
     step: steps[i],
     number: i + 1,
@@ -30,7 +31,19 @@ pub view PlanPanel(sight: Sight, people: List<Person>, steps: List<Step>, walk: 
           "Try out a chain of swaps before you're bound to it. Planning is free."
         }
       </p>
+      <button
+        class="small"
+        aria-disabled={steps.size == most_steps}
+        on.click={if steps.size < most_steps { on.add() }}
+      >
+        "Add a step"
+      </button>
     </header>
+    if progress.is_plan_unsaved {
+      <div class="alert warning" role="alert">
+        "This plan couldn't be saved, so its changes will be lost when the page closes."
+      </div>
+    }
     if not steps.is_empty() {
       <ul class="steps">
         for row in @rows key row.step.id { <li><Card row={row}/></li> }
@@ -64,9 +77,13 @@ view Card(row: Row) {
     class.blocked={row.verdict.is_blocked()}
     class.idle={row.verdict is :unjudged | :not_needed}
   >
-    <p class="deal"><b>"{row.number}. {row.person.title}"</b> <SwapLine swap={row.step.offer.swap}/></p>
+    <p class="deal">
+      <b>"{row.number}. {row.person.title}"</b> <SwapLine swap={row.step.offer.swap}/>
+    </p>
     <p class="verdict"><VerdictLine verdict={row.verdict} person={row.person}/></p>
-    if row.verdict is :weighed(_, hold) { <p class="leaves">"Leaves you " <BasketLine basket={hold}/></p> }
+    if row.verdict is :weighed(_, hold) {
+      <p class="leaves">"Leaves you " <BasketLine basket={hold}/></p>
+    }
   </div>
 }
 
@@ -90,6 +107,9 @@ pub view VerdictLine(verdict: Verdict, person: Person) {
 fn shortage(yours: Basket, theirs: Basket, person: Person) -> Text {
   var parts = List<Text>()
   if not yours.is_empty() { parts.push("your boat lacks {yours.in_words()}") }
-  if not theirs.is_empty() { parts.push("{person.title}'s boat lacks {theirs.in_words()}") }
+  if not theirs.is_empty() {
+    parts.push("{person.title}'s boat lacks {theirs.in_words()}")
+  }
+
   parts.join(", and ")
 }

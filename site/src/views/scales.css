@@ -1,4 +1,4 @@
-.scales { width: 100%; max-width: 30rem; max-height: max(7.75rem, 100dvh - 35rem); margin: auto auto 0; overflow: visible; --tilt: 0deg }
+.scales { width: 100%; max-width: 30rem; max-height: max(7.75rem, 100dvh - 37.5rem); margin: auto auto 0; overflow: visible; --tilt: 0deg }
 .lean-left { --tilt: -5deg }
 .lean-right { --tilt: 5deg }
 .lean-unsure { --sway: 2deg }
