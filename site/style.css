@@ -17,7 +17,7 @@
   --no: #bd4326;
   --plan-paper: #edf5fd;
   --pencil: #2a5a9a;
-  --set-aside-bar: #e4dfd0;
+  --faded-bar: #e4dfd0;
   --open-bar: #7fb3c4;
   --yes-bar: #1b8a68;
   --no-bar: #f3a183;

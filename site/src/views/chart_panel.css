@@ -4,6 +4,7 @@
 i { display: inline-block; width: 0.75em; height: 0.75em; margin-right: 0.35em; border-radius: 2px; background: var(--open-bar) }
 i.yes { background: var(--yes-bar) }
 i.truth { border-radius: 50%; background: var(--gold); outline: 1.5px solid var(--ink) }
+i.faded { background: var(--faded-bar) }
 i.no { background: var(--no-bar) }
 
 .none-yet { margin: 0; color: var(--faded); font-size: 0.9rem }

@@ -17,12 +17,14 @@ pub view ChartPanel(
   people: List<Person>,
   charts: List<Chart>,
   chosen: Int,
+  supposed: Chart?,
   weighed: Swap?,
 ) {
   var scope = Scope.one_trader
 
   live fruits = sight.unknown_fruits()
   live truth = solution?.values[chosen]
+  live is_supposing = supposed is some(chart) and chart.possible.size < charts[chosen].possible.size
 
   <section class="panel chart" aria-label="Chart">
     <header>
@@ -44,21 +46,34 @@ pub view ChartPanel(
         <Comparison charts={charts} people={people} fruits={@fruits}/>
         <p class="legend">"Buy a fruit where it's low, and sell it where it's high."</p>
       } else {
-        <ValueChart chart={charts[chosen]} fruits={@fruits} weighed={weighed} truth={@truth}/>
-        <Legend is_weighing={weighed is not none} is_revealed={@truth is not none}/>
+        <ValueChart
+          chart={charts[chosen]}
+          supposed={supposed}
+          fruits={@fruits}
+          weighed={weighed}
+          truth={@truth}
+        />
+        <Legend
+          is_weighing={weighed is not none}
+          is_supposing={@is_supposing}
+          is_revealed={@truth is not none}
+        />
         <Answers person={people[chosen]} answers={sight.answers_from(chosen)}/>
       }
     </tabs.Panel>
   </section>
 }
 
-view Legend(is_weighing: Bool, is_revealed: Bool) {
+view Legend(is_weighing: Bool, is_supposing: Bool, is_revealed: Bool) {
   <p class="legend">
     if is_weighing {
       <span><i class="yes"></i>"would say yes"</span>
       <span><i class="no"></i>"would say no"</span>
     } else {
       <span><i></i>"still possible"</span>
+    }
+    if is_supposing {
+      <span><i class="faded"></i>"would refuse an earlier step"</span>
     }
     <span>"× ruled out"</span>
     if is_revealed { <span><i class="truth"></i>"real value"</span> }

@@ -1,16 +1,17 @@
 import test_tabs { BrowserTab, css, open_tab }
-import ../helpers { fill_baskets, offer }
+import ../helpers { fill_baskets, offer, plan_step }
 
 with test_tabs
 
 // Reads a row's drawing from 1 to 12. An x is crossed off, an o is a plain bar, a Y or an N is
-// wholly one answer's color, and a ? has both.
+// wholly one answer's color, a ? has both, and a - is wholly faded.
 fn row(tab: BrowserTab, fruit: Str) -> Text {
   List.filled_by(12, i => mark(tab, ".chart-row.{fruit} [data-value='{i + 1}']")).join("")
 }
 
 fn mark(tab: BrowserTab, cell: Str) -> Text {
   if tab.count(css("{cell} .cross")) == 1 { return "x" }
+  if tab.count(css("{cell} [height='0']")) == 1 { return "-" }
   if tab.count(css("{cell} .open")) == 1 { return "o" }
   if tab.count(css("{cell} .yes")) == 0 { return "N" }
   if height(tab, "{cell} .yes") == height(tab, "{cell} .no") { "Y" } else { "?" }
@@ -72,4 +73,19 @@ test "the comparison has each trader's range for each fruit" {
   // The columns for 7 and 12 are centered on 218 and 348.
   expect tab.attribute(css(".coconut .mali rect"), "x") == "208"
   expect tab.attribute(css(".coconut .mali rect"), "width") == "150"
+}
+
+test "a planned step's preview goes by the earlier steps, which cross nothing off" {
+  tab = open_tab("/")
+  plan_step(tab, "Arun", "1 pineapple", "2 coconuts")
+  expect row(tab, "coconut") == "ooo---------" and tab.is_visible("would refuse an earlier step")
+  expect tab.name_of(css(".chart-row.coconut")) == "coconut: 1–12"
+  fill_baskets(tab, "Arun", "1 pineapple", "3 coconuts")
+  expect row(tab, "coconut") == "YYN---------"
+
+  tab.click("Trade with Mali")
+  expect row(tab, "coconut") == "oooooooooooo"
+  tab.click("Trade with Arun")
+  tab.click("Real offer")
+  expect row(tab, "coconut") == "oooooooooooo" and tab.count(css(".faded")) == 0
 }

@@ -156,6 +156,7 @@ pub view MarketDay(number: Number) {
       people={@people}
       charts={@charts}
       chosen={@chosen}
+      supposed={@setting?.chart}
       weighed={@weighed}
     />
   </div>

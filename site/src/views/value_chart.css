@@ -6,6 +6,7 @@ text { fill: var(--faded); font-size: 12px; font-weight: 600; text-anchor: middl
 .baseline { stroke: var(--line) }
 .cross { stroke: #a2957a; stroke-width: 1.6; stroke-linecap: round }
 .open { fill: var(--open-bar) }
+.faded { fill: var(--faded-bar) }
 .yes { fill: var(--yes-bar) }
 .no { fill: var(--no-bar) }
 .truth { fill: var(--gold); stroke: var(--ink); stroke-width: 2 }

@@ -11,17 +11,18 @@ const tallest_row = 60
 // The middle of a value's column.
 pub fn column_x(value: Int) -> Int { 36 + 26 * value }
 
-// If a swap is being weighed, each bar is split by how the trader would answer it.
-pub view ValueChart(chart: Chart, fruits: List<Fruit>, weighed: Swap?, truth: Values?) {
+// If a swap is being weighed, each bar is split by how the trader would answer it. What a plan's
+// earlier steps would rule out is only faded, since no real answer has. `supposed` has the rest.
+pub view ValueChart(chart: Chart, supposed: Chart?, fruits: List<Fruit>, weighed: Swap?, truth: Values?) {
   live row_height = min(tallest_row, rows_height / fruits.size)
   live height = axis_height + @row_height * fruits.size
-  live willing = weighed.map(swap => chart.after(Answer { swap, is_yes: true }))
+  live willing = weighed.map(swap => (supposed else chart).after(Answer { swap, is_yes: true }))
 
   <svg viewBox="0 0 362 {@height}" role="group" aria-label="Possible values">
     <Axis height={@height}/>
     for i, fruit in fruits key i {
       <g transform="translate(0 {axis_height + (i + 1) * @row_height - 2})">
-        <Row fruit={fruit} chart={chart} willing={@willing} height={@row_height - 10}/>
+        <Row fruit={fruit} chart={chart} supposed={supposed} willing={@willing} height={@row_height - 10}/>
         if truth is some(values) {
           <circle
             class="truth {fruit.name}"
@@ -47,8 +48,9 @@ pub view Axis(height: Int) {
   </g>
 }
 
-view Row(fruit: Fruit, chart: Chart, willing: Chart?, height: Int) {
+view Row(fruit: Fruit, chart: Chart, supposed: Chart?, willing: Chart?, height: Int) {
   live counts = chart.row(fruit)
+  live kept_counts = supposed?.row(fruit) else @counts
   live yes_counts = willing?.row(fruit)
   live most = @counts.max() else 1
 
@@ -67,6 +69,7 @@ view Row(fruit: Fruit, chart: Chart, willing: Chart?, height: Int) {
         } else {
           <Bar
             height={max(5.0, F64(height * count) / F64(@most))}
+            kept_share={F64(@kept_counts[value - 1]) / F64(count)}
             yes_share={@yes_counts.map(yes => F64(yes[value - 1]) / F64(count))}
           />
         }
@@ -75,13 +78,14 @@ view Row(fruit: Fruit, chart: Chart, willing: Chart?, height: Int) {
   </g>
 }
 
-view Bar(height: F64, yes_share: F64?) {
+view Bar(height: F64, kept_share: F64, yes_share: F64?) {
+  if kept_share < 1.0 { <rect class="faded" x="-10" y={-height} width="20" height={height} rx="2"/> }
   <rect
     class={if yes_share is none { "open" } else { "no" }}
     x="-10"
-    y={-height}
+    y={-height * kept_share}
     width="20"
-    height={height}
+    height={height * kept_share}
     rx="2"
   />
   if yes_share is some(share) and share > 0.0 {
