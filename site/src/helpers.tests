@@ -51,8 +51,10 @@ pub fn leaves(tab: BrowserTab, step: Int) -> Text {
   tab.name_of(css(".steps > :nth-child({step}) .leaves .basket-line"))
 }
 
-pub const the_loop: List<Text> =
-  ["1. Arun: 4 pineapples for 8 coconuts", "2. Mali: 5 coconuts for 10 limes"]
+pub const the_loop: List<Text> = [
+  "1. Arun: 4 pineapples for 8 coconuts",
+  "2. Mali: 5 coconuts for 10 limes",
+]
 
 pub fn plan_step(tab: BrowserTab, trader: Str, give: Str, get: Str) {
   tab.click("Plan")
@@ -68,4 +70,11 @@ pub fn plan_the_loop(tab: BrowserTab) {
 pub fn offer_outside(tab: BrowserTab, trader: Str, give: Str, get: Str) {
   tab.click("Real offer")
   offer(tab, trader, give, get)
+}
+
+// Moves a step by the keys. The first is 1.
+pub fn move_step(tab: BrowserTab, from: Int, to: Int) {
+  tab.press_in("Move step {from}", "space")
+  for _ in 0..(to - from).abs() { tab.press(if to < from { "left" } else { "right" }) }
+  tab.press("space")
 }

@@ -12,6 +12,7 @@ pub Step is Json
 
 pub type Plan { pub readonly steps: List<Step> }
   claim @steps.size <= most_steps
+  // allow(slow-guard): the claim above keeps it to twelve steps.
   claim every later in 0..@steps.size {
     every earlier in 0..later { @steps[earlier].id != @steps[later].id }
   }
@@ -31,7 +32,9 @@ pub fn Plan.read(text: Str, opening: Cargo) -> Plan? {
   plan = try json.try_decode<Plan>(text)
   all = opening.all_fruit()
   is_sound = plan.offers().all(offer => {
-    0 <= offer.to < opening.stocks.size and all.covers(offer.swap.give) and all.covers(offer.swap.get)
+    0 <= offer.to < opening.stocks.size
+      and all.covers(offer.swap.give)
+      and all.covers(offer.swap.get)
   })
 
   if is_sound { plan } else { none }

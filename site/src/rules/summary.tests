@@ -1,7 +1,6 @@
 import big
 import ./boats { Offer }
 import ./builder
-import ./chart { Chart }
 import ./fruit { Count, Fruit }
 import ./helpers { offer, small_market }
 import ./values { Swap, Values }

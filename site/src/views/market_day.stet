@@ -7,7 +7,7 @@ import ../rules/boats { Offer }
 import ../rules/builder { Number }
 import ../rules/draft
 import ../rules/fruit { Basket }
-import ../rules/plan { most_steps }
+import ../rules/plan { Change, Step, most_steps }
 import ../rules/score
 import ../rules/values { Swap }
 import ../rules/verdict { Walk }
@@ -24,6 +24,7 @@ pub view MarketDay(number: Number) {
   var chosen = 0
   var picked = Swap {}
   var wants_to_plan = false
+  var opened: Step? = none
 
   live sight = progress.sight
   live people = List.filled_by(@sight.cargo.stocks.size, boat => cast.person(number, boat))
@@ -33,7 +34,10 @@ pub view MarketDay(number: Number) {
   live steps = progress.plan.steps
   live walk = Walk(@sight, progress.plan.offers())
   live is_planning = @wants_to_plan and @sight.stage == :haggling
-  live earlier = @steps.size
+
+  // If the step that was opened has gone, the baskets are for a new one.
+  live changing = @steps.first_where(step => step == @opened)
+  live earlier = @steps.find_where(step => step == @opened) else @steps.size
   live setting = if @is_planning { some(@walk.setting(@earlier, @chosen)) } else { none }
 
   // A real offer is fitted to the boats, but a step is never trimmed.
@@ -57,6 +61,8 @@ pub view MarketDay(number: Number) {
 
   live title: Text = if not @is_planning {
     "Make {@person.title} an offer"
+  } else if @changing is not none {
+    "Change step {@earlier + 1} with {@person.title}"
   } else if @earlier == most_steps {
     "The plan is full"
   } else {
@@ -81,25 +87,47 @@ pub view MarketDay(number: Number) {
   }
 
   fn put_baskets_away() {
-    @picked = Swap {}
+    close_step()
     @wants_to_plan = false
   }
 
   // An offer can become a step, but fruit that was picked for a step is never left ready to offer.
   fn set_planning(is_wanted: Bool) {
     if is_wanted == @is_planning { return }
-    @picked = if is_wanted { @offer.swap } else { Swap {} }
-    @wants_to_plan = is_wanted
+    if not is_wanted { return put_baskets_away() }
+    @picked = @offer.swap
+    @wants_to_plan = true
   }
 
   fn begin_step() {
+    if @opened is not none { close_step() }
     set_planning(true)
     Window.focus("baskets")
   }
 
-  fn keep_step() {
-    progress.change_plan(:add(@offer))
+  fn open_step(step: Step) {
+    @opened = step
+    @chosen = step.offer.to
+    @picked = step.offer.swap
+    @wants_to_plan = true
+    Window.focus("baskets")
+  }
+
+  fn close_step() {
+    @opened = none
     @picked = Swap {}
+  }
+
+  fn keep_step() {
+    progress.change_plan(
+      if @changing is some(step) { :rewrite(step, @offer) } else { :add(@offer) }
+    )
+    close_step()
+  }
+
+  fn change_plan(change: Change) {
+    progress.change_plan(change)
+    if @opened is not none and @changing is none { close_step() }
   }
 
   <div class="scene {score.hour(@sight).name}">
@@ -128,7 +156,9 @@ pub view MarketDay(number: Number) {
             person={@person}
             offer={@offer}
             earlier={@earlier}
+            is_change={@changing is not none}
             on.keep={keep_step()}
+            on.cancel={close_step()}
           />
         } else {
           <RealFooter
@@ -140,7 +170,16 @@ pub view MarketDay(number: Number) {
           />
         }
       </OfferPanel>
-      <PlanPanel sight={@sight} people={@people} steps={@steps} walk={@walk} on.add={begin_step()}/>
+      <PlanPanel
+        sight={@sight}
+        people={@people}
+        steps={@steps}
+        walk={@walk}
+        changing={@changing}
+        on.add={begin_step()}
+        on.open={open_step(value)}
+        on.change={change_plan(value)}
+      />
     } else {
       <Ending
         number={number}

@@ -27,6 +27,7 @@ pub view OfferPanel(
 ) {
   <section
     class="panel offer"
+    tabindex="-1"
     class.planning={is_planning}
     aria-label={if is_planning { "Planning" } else { "Your offer" }}
   >
@@ -90,7 +91,15 @@ pub view RealFooter(sight: Sight, person: Person, chart: Chart, offer: Offer, on
 }
 
 // `earlier` is the number of steps before this one.
-pub view StepFooter(setting: Setting, person: Person, offer: Offer, earlier: Int, on.keep) {
+pub view StepFooter(
+  setting: Setting,
+  person: Person,
+  offer: Offer,
+  earlier: Int,
+  is_change: Bool,
+  on.keep,
+  on.cancel,
+) {
   live is_ready = earlier < most_steps and plan.has_both_baskets(offer.swap)
 
   <footer>
@@ -107,8 +116,11 @@ pub view StepFooter(setting: Setting, person: Person, offer: Offer, earlier: Int
         "Pick from what you'd have after step {earlier}."
       }
     </p>
+    if is_change {
+      <button class="ghost" on.click={on.cancel()}>"Cancel"</button>
+    }
     <button class="pencil" aria-disabled={not @is_ready} on.click={if @is_ready { on.keep() }}>
-      "Add to the plan"
+      if is_change { "Save the step" } else { "Add to the plan" }
     </button>
   </footer>
 }

@@ -9,8 +9,14 @@ b.no { color: var(--no) }
 .total { flex: 1 1 14rem }
 .outcome :global(svg) { display: inline-block; vertical-align: bottom }
 
-.steps { display: grid; grid-template-columns: repeat(auto-fill, minmax(min(17rem, 100%), 1fr)); gap: 0.5rem; margin: 0; padding: 0; list-style: none }
-.planned { display: grid; flex: 1; align-content: start; gap: 0.15rem; min-width: 0; font-size: 0.9rem }
+.steps { display: grid; grid-template-columns: repeat(auto-fill, minmax(min(19rem, 100%), 1fr)); gap: 0.5rem; margin: 0; padding: 0; list-style: none }
+.steps > :global(li:has(.blocked)) { border-color: var(--no); background: #fdeae0 }
+.steps > :global(li:has(.idle)) { border-style: dashed; background: none }
+.steps > :global(li:has(.open)) { box-shadow: 0 0 0 2px var(--pencil) }
+
+.planned { display: grid; flex: 1; grid-template-columns: minmax(0, 1fr) auto; align-items: center; gap: 0.15rem; min-width: 0; font-size: 0.9rem }
+.planned > p { grid-column: 1 }
+.tools { display: grid; grid-area: 1 / 2 / span 3 }
 .deal { display: flex; flex-wrap: wrap; align-items: center; gap: 0 0.5rem; color: var(--ink); font-size: 1rem }
 
 @media (width < 44rem) {

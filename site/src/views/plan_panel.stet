@@ -1,8 +1,10 @@
 // The plan's steps, and what they come to.
+import icons { Icon }
+import extra/sortable { Sortable }
 import ../cast { Person }
 import ../progress
 import ../rules/fruit { Basket }
-import ../rules/plan { Step, most_steps }
+import ../rules/plan { Change, Step, most_steps }
 import ../rules/sight { Sight }
 import ../rules/summary { Summary }
 import ../rules/verdict { Verdict, Walk }
@@ -11,7 +13,16 @@ import ./day_clock { StarRow }
 
 data Row { step: Step, number: Int, person: Person, verdict: Verdict }
 
-pub view PlanPanel(sight: Sight, people: List<Person>, steps: List<Step>, walk: Walk, on.add) {
+pub view PlanPanel(
+  sight: Sight,
+  people: List<Person>,
+  steps: List<Step>,
+  walk: Walk,
+  changing: Step?,
+  on.add,
+  on.open: Step,
+  on.change: Change,
+) {
   live rows = List.filled_by(steps.size, i => Row {
     step: steps[i],
     number: i + 1,
@@ -19,7 +30,12 @@ pub view PlanPanel(sight: Sight, people: List<Person>, steps: List<Step>, walk: 
     verdict: walk.verdicts[i],
   })
 
-  <section class="panel plan" aria-label="Your plan">
+  fn move(id: Int, to: Int) {
+    if steps.first_where(step => step.id == id) is some(step) { on.change(:move(step, to: to)) }
+  }
+
+  // This takes the focus when the step that had it is removed.
+  <section class="panel plan" aria-label="Your plan" tabindex="-1">
     <header>
       <h2>"Your plan"</h2>
       <p class="total" aria-live="polite" aria-atomic="true">
@@ -38,6 +54,13 @@ pub view PlanPanel(sight: Sight, people: List<Person>, steps: List<Step>, walk: 
       >
         "Add a step"
       </button>
+      <button
+        class="small"
+        aria-disabled={steps.is_empty()}
+        on.click={if not steps.is_empty() { on.change(:clear) }}
+      >
+        "Clear the plan"
+      </button>
     </header>
     if progress.is_plan_unsaved {
       <div class="alert warning" role="alert">
@@ -45,9 +68,24 @@ pub view PlanPanel(sight: Sight, people: List<Person>, steps: List<Step>, walk: 
       </div>
     }
     if not steps.is_empty() {
-      <ul class="steps">
-        for row in @rows key row.step.id { <li><Card row={row}/></li> }
-      </ul>
+      <Sortable
+        class="steps"
+        label="Steps"
+        flow={:across}
+        items={@rows}
+        id={row => row.step.id}
+        name={row => "step {row.number}"}
+        on.move={move(value.id, value.to.index)}
+      >
+        view row(row) {
+          <Card
+            row={row}
+            is_open={row.step == changing}
+            on.open={on.open(row.step)}
+            on.remove={on.change(:remove(row.step))}
+          />
+        }
+      </Sortable>
     }
   </section>
 }
@@ -71,9 +109,10 @@ view Total(total: Summary) {
   </span>
 }
 
-view Card(row: Row) {
+view Card(row: Row, is_open: Bool, on.open, on.remove) {
   <div
     class="planned"
+    class.open={is_open}
     class.blocked={row.verdict.is_blocked()}
     class.idle={row.verdict is :unjudged | :not_needed}
   >
@@ -84,6 +123,14 @@ view Card(row: Row) {
     if row.verdict is :weighed(_, hold) {
       <p class="leaves">"Leaves you " <BasketLine basket={hold}/></p>
     }
+    <div class="tools">
+      <button class="ghost icon" aria-label="Change step {row.number}" on.click={on.open()}>
+        <Icon name={icons.pencil}/>
+      </button>
+      <button class="ghost icon" aria-label="Remove step {row.number}" on.click={on.remove()}>
+        <Icon name={icons.trash_2}/>
+      </button>
+    </div>
   </div>
 }
 

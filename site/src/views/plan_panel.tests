@@ -1,5 +1,8 @@
 import test_tabs { BrowserTab, css, open_tab }
-import ../helpers { cargo, fill_baskets, leaves, plan_step, says_yes, steps, total, verdicts }
+import ../helpers {
+  cargo, fill_baskets, leaves, move_step, offer_outside, plan_step, plan_the_loop, says_yes, steps,
+  the_loop, total, verdicts,
+}
 
 with test_tabs
 
@@ -41,4 +44,122 @@ test "a plan stops at twelve steps" {
   fill_baskets(tab, "Arun", "1 pineapple", "1 coconut")
   expect tab.is_disabled("Add to the plan") and tab.is_disabled("Add a step")
   expect tab.is_visible("The plan is full") and steps(tab).size == 12
+}
+
+test "a trader's steps narrow each other, in whichever order" {
+  set_time_limit(120s)
+  tab = open_tab("/")
+  plan_step(tab, "Arun", "1 pineapple", "2 coconuts")
+  plan_step(tab, "Arun", "3 pineapples", "6 coconuts")
+  plan_step(tab, "Arun", "1 pineapple", "3 coconuts")
+  whole = "17% of the combinations accept every step. The list would still lack 10 limes."
+  expect verdicts(tab) == [says_yes(25), "A sure yes.", says_yes(67)] and total(tab) == whole
+  expect leaves(tab, 3) == "5 pineapples and 11 coconuts"
+
+  move_step(tab, 3, to: 1)
+  expect steps(tab)[0] == "1. Arun: 1 pineapple for 3 coconuts" and tab.is_focused("Move step 1")
+  expect verdicts(tab) == [says_yes(17), "A sure yes.", "A sure yes."] and total(tab) == whole
+}
+
+const unjudged = "Not judged, as an earlier step is blocked."
+
+test "a step that lacks fruit is blocked, and is kept as it was written" {
+  set_time_limit(120s)
+  tab = open_tab("/")
+  plan_the_loop(tab)
+  move_step(tab, 2, to: 1)
+  expect verdicts(tab) == ["Blocked: your boat lacks 5 coconuts.", unjudged]
+  expect total(tab) == "Blocked at step 1."
+
+  move_step(tab, 1, to: 2)
+  expect verdicts(tab) == [says_yes(25), says_yes(25)]
+  expect total(tab) == "6% of the combinations accept every step. It fills the list."
+
+  offer_outside(tab, "Arun", "2 pineapples", "4 coconuts")
+  expect steps(tab) == the_loop
+  expect verdicts(tab) == ["Blocked: Arun's boat lacks 1 coconut.", unjudged]
+
+  // Opening a step doesn't trim it either, even after a blocked one.
+  for step in 1..=2 {
+    tab.click("Change step {step}")
+    tab.click("Save the step")
+  }
+
+  expect steps(tab) == the_loop
+  tab.click("Change step 1")
+  expect tab.texts(css("output.short")) == ["8"] and tab.is_disabled("Get more coconuts")
+  tab.click("Get fewer coconuts")
+  tab.click("Save the step")
+  expect verdicts(tab) == ["A sure yes.", says_yes(25)]
+}
+
+test "fruit that the boat would have none of can still be taken out of a step" {
+  set_time_limit(120s)
+  tab = open_tab("/")
+  plan_the_loop(tab)
+  tab.click("Remove step 1")
+  tab.click("Change step 1")
+  tab.click("Give 9 pineapples")
+  for _ in 0..5 { tab.press_in("Give fewer coconuts", "enter") }
+  expect tab.count(css(".offer:focus, .offer :focus")) == 1
+  tab.click("Save the step")
+  expect steps(tab) == ["1. Mali: 9 pineapples for 10 limes"]
+}
+
+test "the step that's open is the one that's changed, wherever it's moved" {
+  set_time_limit(120s)
+  tab = open_tab("/")
+  plan_the_loop(tab)
+  tab.click("Change step 1")
+  move_step(tab, 1, to: 2)
+  expect tab.is_visible("Change step 2 with Arun")
+  fill_baskets(tab, "Mali", "1 pineapple", "1 coconut")
+  tab.click("Save the step")
+  expect steps(tab) == ["1. Mali: 5 coconuts for 10 limes", "2. Mali: 1 pineapple for 1 coconut"]
+
+  tab.click("Change step 2")
+  tab.click("Give more pineapples")
+  tab.click(each("Cancel", "Add a step"))
+  expect steps(tab)[1] == "2. Mali: 1 pineapple for 1 coconut" and tab.count(css(".picked")) == 0
+}
+
+test "steps are removed one at a time, or all at once, and the focus stays in the plan" {
+  set_time_limit(120s)
+  tab = open_tab("/")
+  plan_the_loop(tab)
+  plan_step(tab, "Arun", "1 pineapple", "1 coconut")
+  tab.click("Change step 1")
+  tab.double_click("Remove step 1")
+  expect steps(tab) == ["1. Mali: 5 coconuts for 10 limes", "2. Arun: 1 pineapple for 1 coconut"]
+  expect tab.is_visible("Plan step 3 with Arun") and tab.count(css(".picked")) == 0
+
+  tab.press_in("Remove step 2", "enter")
+  expect steps(tab).size == 1 and tab.count(css(".plan:focus, .plan :focus")) == 1
+  tab.press_in("Clear the plan", "enter")
+  expect steps(tab) == [] and tab.is_focused("Clear the plan")
+}
+
+test "a step that isn't needed counts for nothing, and today's offers count toward the stars" {
+  set_time_limit(120s)
+  tab = open_tab("/")
+  plan_step(tab, "Arun", "4 pineapples", "8 coconuts")
+  plan_step(tab, "Arun", "1 pineapple", "1 coconut")
+  plan_step(tab, "Mali", "5 coconuts", "10 limes")
+  move_step(tab, 2, to: 3)
+  offer_outside(tab, "Mali", "1 pineapple", "13 limes")
+  for _ in 0..9 { ask_for_one_lime_less(tab) }
+  expect tab.texts(css("#reply")) == ["Offer 10: Mali refused 1 pineapple for 4 limes."]
+  expect verdicts(tab) == [says_yes(25), says_yes(19), "Not needed, as the list would be full."]
+  expect total(tab) == "5% of the combinations accept every step. It fills the list."
+  expect tab.name_of(css(".total .stars")) == "3 of 3 stars"
+
+  ask_for_one_lime_less(tab)
+  expect verdicts(tab)[..2] == [says_yes(25), says_yes(13)]
+  expect total(tab) == "3% of the combinations accept every step. It fills the list."
+  expect tab.name_of(css(".total .stars")) == "2 of 3 stars"
+}
+
+fn ask_for_one_lime_less(tab: BrowserTab) {
+  tab.click("Get fewer limes")
+  tab.click("Make the offer")
 }

@@ -4,6 +4,7 @@ h3 { margin: 0 0 0.1rem; text-align: center }
 .shelf { display: flex; align-items: center; gap: 0.2rem; touch-action: manipulation }
 .step { flex: none; width: 1.75rem; min-width: 0; height: 1.75rem; min-height: 0; padding: 0; border-radius: 50%; background: var(--paper); box-shadow: 0 0 0 1px var(--line) }
 output { flex: none; width: 1.3rem; font-weight: 700; font-size: 1.05rem; text-align: center }
+output.short { color: var(--no) }
 output.zero { color: var(--faded); font-weight: 400 }
 
 /* The pieces overlap when there are too many to fit. */

@@ -5,10 +5,11 @@ import ../rules/draft { Side }
 import ../rules/fruit { Basket, Count, Fruit }
 import ../rules/values { Swap }
 
+// A step of the plan may have more in its basket than there would be in the boat.
 pub view Tray(swap: Swap, side: Side, supply: Basket, on.pick: Swap) {
   <div class="tray {side.name}" role="group" aria-label="You {side.name}">
     <h3>"You {side.name}"</h3>
-    for fruit in supply.kinds() {
+    for fruit in supply.plus(draft.basket(swap, side)).kinds() {
       <Shelf
         verb={if side == :give { "Give" } else { "Get" }}
         fruit={fruit}
@@ -46,11 +47,13 @@ view Shelf(verb: Str, fruit: Fruit, picked: Count, supply: Count, on.pick: Count
         </button>
       }
     </div>
-    <output class.zero={picked == 0} aria-label="{verb} {fruit.many}">"{picked}"</output>
+    <output class.zero={picked == 0} class.short={picked > supply} aria-label="{verb} {fruit.many}">
+      "{picked}"
+    </output>
     <button
       class="icon step"
       aria-label="{verb} more {fruit.many}"
-      aria-disabled={picked == supply}
+      aria-disabled={picked >= supply}
       on.click={if picked < supply { on.pick(picked + 1) }}
     >
       <Icon name={icons.plus}/>

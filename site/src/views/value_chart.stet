@@ -13,7 +13,13 @@ pub fn column_x(value: Int) -> Int { 36 + 26 * value }
 
 // If a swap is being weighed, each bar is split by how the trader would answer it. What a plan's
 // earlier steps would rule out is only faded, since no real answer has. `supposed` has the rest.
-pub view ValueChart(chart: Chart, supposed: Chart?, fruits: List<Fruit>, weighed: Swap?, truth: Values?) {
+pub view ValueChart(
+  chart: Chart,
+  supposed: Chart?,
+  fruits: List<Fruit>,
+  weighed: Swap?,
+  truth: Values?,
+) {
   live row_height = min(tallest_row, rows_height / fruits.size)
   live height = axis_height + @row_height * fruits.size
   live willing = weighed.map(swap => (supposed else chart).after(Answer { swap, is_yes: true }))
@@ -22,7 +28,13 @@ pub view ValueChart(chart: Chart, supposed: Chart?, fruits: List<Fruit>, weighed
     <Axis height={@height}/>
     for i, fruit in fruits key i {
       <g transform="translate(0 {axis_height + (i + 1) * @row_height - 2})">
-        <Row fruit={fruit} chart={chart} supposed={supposed} willing={@willing} height={@row_height - 10}/>
+        <Row
+          fruit={fruit}
+          chart={chart}
+          supposed={supposed}
+          willing={@willing}
+          height={@row_height - 10}
+        />
         if truth is some(values) {
           <circle
             class="truth {fruit.name}"
@@ -79,7 +91,9 @@ view Row(fruit: Fruit, chart: Chart, supposed: Chart?, willing: Chart?, height: 
 }
 
 view Bar(height: F64, kept_share: F64, yes_share: F64?) {
-  if kept_share < 1.0 { <rect class="faded" x="-10" y={-height} width="20" height={height} rx="2"/> }
+  if kept_share < 1.0 {
+    <rect class="faded" x="-10" y={-height} width="20" height={height} rx="2"/>
+  }
   <rect
     class={if yes_share is none { "open" } else { "no" }}
     x="-10"
