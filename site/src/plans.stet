@@ -10,7 +10,7 @@ const prefix = "pineapple-plan-"
 
 // A slot can't follow the open market from key to key, so the texts are kept here.
 var stored = read_all()
-live other_tabs = storage.watch(prefix, on.outside_change: @stored = read_all())
+live other_tabs = storage.watch(prefix, on.outside_change: read_again())
 
 // What storage has refused lasts until the page closes. None stands for a plan that was emptied.
 var unsaved = Map<Number, Text?>()
@@ -26,6 +26,8 @@ fn read_all() -> Map<Text, Text> {
   texts
 }
 
+pub fn read_again() { @stored = read_all() }
+
 fn text_at(number: Number) -> Text? {
   if @unsaved.get(number) is some(text) { text } else { @stored.get(key_of(number)) }
 }
@@ -39,7 +41,7 @@ pub fn is_unsaved(number: Number) -> Bool { @unsaved.has(number) }
 
 // Changes the newest plan, which another tab may have saved. One that can't be read is replaced.
 pub fn change(number: Number, opening: Cargo, make_change: fn(edit Plan)) {
-  @stored = read_all()
+  read_again()
   var changed = at(number, opening) else Plan()
   make_change(edit changed)
   save(number, if changed.steps.is_empty() { none } else { json.encode(changed) })
@@ -51,7 +53,7 @@ fn save(number: Number, text: Text?) {
   key = key_of(number)
   if text == @stored.get(key) or Storage.set(:unsent, key, text) {
     _ = @unsaved.swap_remove(number)
-    @stored = read_all()
+    read_again()
   } else {
     @unsaved[number] = text
   }

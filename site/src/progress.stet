@@ -6,6 +6,7 @@ import ./rules/builder { Number }
 import ./rules/journal { Bookmark, Journal }
 import ./rules/plan { Change, Plan }
 import ./rules/score { Stars }
+import ./rules/sight { Sight }
 import ./rules/visit { Move, Visit }
 
 // Earlier releases saved in :local, where a crash can lose a minute of play. Their games come along
@@ -40,13 +41,27 @@ pub live has_unplaced_damage = @journal.damage.is_unplaced
 
 fn addressed_number() -> Number? { Number.of(try router.query("market")?.to_int()) }
 
+// A question that was left open can be answered after the player has gone to another market.
+fn sight_at(market: Number) -> Sight {
+  if market == @number { return @sight }
+  Visit.replay(builder.build(market), @journal.moves_at(market)).sight()
+}
+
 pub fn stars_at(market: Number) -> Stars { @journal.stars_at(market) }
 
 pub fn played_after(last: Int) -> List<Number> { @journal.played_after(last) }
 
 pub fn record(seen: Bookmark, move: Move) {
   bring_earlier_games()
-  @saved.change(it => it.record(seen, move))
+  plans.read_again()
+  answered = sight_at(seen.market()).log.size
+  if not @saved.change(it => it.record(seen, move)) { return }
+
+  // Any move drops a plan that can't be read, and an answer may take a step off one that can.
+  now = sight_at(seen.market())
+  plans.change(seen.market(), now.opening, it => {
+    if now.log.get(answered) is some(answer) { it.hear(answer) }
+  })
 }
 
 pub fn forget(seen: Bookmark) {

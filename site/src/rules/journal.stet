@@ -131,13 +131,17 @@ pub fn Journal.played_after(self, last: Int) -> List<Number> {
 // asking a question, so every change has to say which game it was meant for.
 pub type Bookmark { number: Number, moves: List<Move> }
 
+pub fn Bookmark.market(self) -> Number { @number }
+
 pub fn Journal.bookmark(self, number: Number) -> Bookmark {
   claim result.number == number and result.moves == @moves_at(number)
 
   Bookmark { number, moves: @moves_at(number) }
 }
 
-pub fn Journal.record(edit self, seen: Bookmark, move: Move) {
+// Returns whether the move was recorded.
+pub fn Journal.record(edit self, seen: Bookmark, move: Move) -> ignorable Bool {
+  claim result == (old @moves_at(seen.number) == seen.moves)
   claim if old @moves_at(seen.number) == seen.moves {
     @moves_at(seen.number) == seen.moves + [move] and not @damage.is_unplaced
   } else {
@@ -146,11 +150,12 @@ pub fn Journal.record(edit self, seen: Bookmark, move: Move) {
 
   claim keeps_other_games(old self, self, seen.number)
 
-  if @moves_at(seen.number) != seen.moves { return }
+  if @moves_at(seen.number) != seen.moves { return false }
   @moves.get_or_insert(seen.number, []).push(move)
   @last_played = seen.number
   @damage.markets.retain(number => number != seen.number)
   @damage.is_unplaced = false
+  true
 }
 
 // Only the game that the player saw can be wiped, and only if it's been won.

@@ -81,6 +81,14 @@ pub view MarketDay(number: Number) {
     if @sight.log.last()?.is_yes == true { @picked = Swap {} }
   }
 
+  // While the player is planning, their baskets and their boat are left alone.
+  fn offer_step(step: Step) {
+    if not @is_planning { row_to(step.offer.to) }
+    progress.record(progress.bookmark, :offer(step.offer))
+    if not @is_planning and @sight.log.last()?.is_yes == true { @picked = Swap {} }
+    close_step_if_gone()
+  }
+
   fn leave(move: Move) {
     progress.record(progress.bookmark, move)
     put_baskets_away()
@@ -118,6 +126,10 @@ pub view MarketDay(number: Number) {
     @picked = Swap {}
   }
 
+  fn close_step_if_gone() {
+    if @opened is not none and @changing is none { close_step() }
+  }
+
   fn keep_step() {
     progress.change_plan(
       if @changing is some(step) { :rewrite(step, @offer) } else { :add(@offer) }
@@ -127,7 +139,7 @@ pub view MarketDay(number: Number) {
 
   fn change_plan(change: Change) {
     progress.change_plan(change)
-    if @opened is not none and @changing is none { close_step() }
+    close_step_if_gone()
   }
 
   <div class="scene {score.hour(@sight).name}">
@@ -179,6 +191,7 @@ pub view MarketDay(number: Number) {
         on.add={begin_step()}
         on.open={open_step(value)}
         on.change={change_plan(value)}
+        on.offer={offer_step(value)}
       />
     } else {
       <Ending

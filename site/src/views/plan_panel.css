@@ -9,6 +9,9 @@ b.no { color: var(--no) }
 .total { flex: 1 1 14rem }
 .outcome :global(svg) { display: inline-block; vertical-align: bottom }
 
+.first-offer { display: flex; flex-wrap: wrap; align-items: center; gap: 0.3rem 1rem }
+.first-offer button { min-height: 2.75rem; padding-inline: 1.25rem; font-size: 1rem; font-weight: 700 }
+
 .steps { display: grid; grid-template-columns: repeat(auto-fill, minmax(min(19rem, 100%), 1fr)); gap: 0.5rem; margin: 0; padding: 0; list-style: none }
 .steps > :global(li:has(.blocked)) { border-color: var(--no); background: #fdeae0 }
 .steps > :global(li:has(.idle)) { border-style: dashed; background: none }

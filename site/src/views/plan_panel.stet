@@ -5,7 +5,7 @@ import ../cast { Person }
 import ../progress
 import ../rules/fruit { Basket }
 import ../rules/plan { Change, Step, most_steps }
-import ../rules/sight { Sight }
+import ../rules/sight { Entry, Sight }
 import ../rules/summary { Summary }
 import ../rules/verdict { Verdict, Walk }
 import ./basket_view { BasketLine, SwapLine }
@@ -22,6 +22,7 @@ pub view PlanPanel(
   on.add,
   on.open: Step,
   on.change: Change,
+  on.offer: Step,
 ) {
   live rows = List.filled_by(steps.size, i => Row {
     step: steps[i],
@@ -67,7 +68,8 @@ pub view PlanPanel(
         "This plan couldn't be saved, so its changes will be lost when the page closes."
       </div>
     }
-    if not steps.is_empty() {
+    if @rows.first() is some(first) {
+      <FirstOffer first={first} latest={sight.offers_today().last()} people={people} on.offer={on.offer(first.step)}/>
       <Sortable
         class="steps"
         label="Steps"
@@ -88,6 +90,30 @@ pub view PlanPanel(
       </Sortable>
     }
   </section>
+}
+
+// The answer is repeated here, since the boats may be out of sight.
+view FirstOffer(first: Row, latest: Entry?, people: List<Person>, on.offer) {
+  live can_offer = first.verdict.can_go_ahead()
+
+  <div class="first-offer">
+    // After a yes this button offers the next step, so a double click mustn't press it again.
+    <button
+      class="primary"
+      aria-disabled={not @can_offer}
+      on.click={if @can_offer and event.click_count < 2 { on.offer() }}
+    >
+      "Offer step 1 to {first.person.title}"
+    </button>
+    <p>
+      "This is a real offer, and a yes is binding."
+      if latest is some(entry) {
+        " Last time, " <b class={if entry.is_yes { "yes" } else { "no" }}>
+          "{people[entry.offer.to].title} said {if entry.is_yes { "yes" } else { "no" }}."
+        </b>
+      }
+    </p>
+  </div>
 }
 
 view Total(total: Summary) {

@@ -69,7 +69,9 @@ test "a step that lacks fruit is blocked, and is kept as it was written" {
   plan_the_loop(tab)
   move_step(tab, 2, to: 1)
   expect verdicts(tab) == ["Blocked: your boat lacks 5 coconuts.", unjudged]
-  expect total(tab) == "Blocked at step 1."
+  expect total(tab) == "Blocked at step 1." and tab.is_disabled("Offer step 1 to Mali")
+  tab.press_in("Offer step 1 to Mali", "enter")
+  expect tab.stored(:unsent, "pineapple-journal") is none
 
   move_step(tab, 1, to: 2)
   expect verdicts(tab) == [says_yes(25), says_yes(25)]

@@ -1,0 +1,137 @@
+// Carrying a plan out.
+import test_tabs { BrowserTab, css, open_tab }
+import ../helpers {
+  cargo, leaves, offer, offer_outside, plan_step, plan_the_loop, says_yes, steps, the_loop, total,
+  verdicts,
+}
+
+with test_tabs
+
+fn clock(tab: BrowserTab) -> Text { tab.texts(css(".clock h3")).join("") }
+
+test "the loop costs nothing to plan, and wins in two offers" {
+  set_time_limit(120s)
+  tab = open_tab("/")
+  plan_the_loop(tab)
+  tab.reload()
+  expect verdicts(tab) == [says_yes(25), says_yes(25)]
+  expect leaves(tab, 1) == "6 pineapples and 8 coconuts"
+  expect leaves(tab, 2) == "6 pineapples, 3 coconuts and 10 limes"
+  expect total(tab) == "6% of the combinations accept every step. It fills the list."
+  expect tab.name_of(css(".total .stars")) == "3 of 3 stars"
+  expect clock(tab) == "Day 1 · 0 offers" and cargo(tab, 0) == "10 pineapples"
+  for trader in ["Arun", "Mali"] {
+    tab.click("Trade with {trader}")
+    expect tab.count(css(".cross")) == 0
+  }
+
+  tab.click("Offer step 1 to Arun")
+  expect steps(tab) == ["1. Mali: 5 coconuts for 10 limes"]
+  expect tab.texts(css(".first-offer b")) == ["Arun said yes."]
+  expect total(tab) == "25% of the combinations accept every step. It fills the list."
+  tab.click("Offer step 1 to Mali")
+  expect clock(tab) == "Day 1 · 2 offers" and tab.name_of(css(".prize .stars")) == "3 of 3 stars"
+  expect tab.count(css(".plan")) == 0
+}
+
+test "a refused step stays, as a sure no, to be sweetened" {
+  set_time_limit(120s)
+  tab = open_tab("/")
+  plan_step(tab, "Arun", "3 pineapples", "8 coconuts")
+  plan_step(tab, "Mali", "5 coconuts", "10 limes")
+  expect verdicts(tab) == [says_yes(17), says_yes(25)] and total(tab).starts_with("4% ")
+
+  tab.click("Offer step 1 to Arun")
+  expect clock(tab) == "Day 1 · 1 offer" and tab.texts(css(".first-offer b")) == ["Arun said no."]
+  expect verdicts(tab)[0] == "Blocked: a sure no from Arun."
+  expect tab.is_disabled("Offer step 1 to Arun")
+
+  tab.click("Change step 1")
+  tab.click("Give more pineapples")
+  tab.click("Save the step")
+  expect verdicts(tab) == [says_yes(10), says_yes(25)] and total(tab).starts_with("3% ")
+}
+
+fn open_with_a_sure_plan() -> BrowserTab {
+  tab = open_tab("/")
+  offer(tab, "Arun", "1 pineapple", "2 coconuts")
+  offer(tab, "Mali", "1 coconut", "2 limes")
+  plan_step(tab, "Arun", "3 pineapples", "6 coconuts")
+  plan_step(tab, "Mali", "4 coconuts", "8 limes")
+  expect total(tab) == "The plan is sure. It fills the list."
+  expect tab.name_of(css(".total .stars")) == "3 of 3 stars"
+  tab
+}
+
+test "a sure plan wins with the stars that it showed" {
+  set_time_limit(120s)
+  tab = open_with_a_sure_plan()
+  tab.click("Offer step 1 to Arun")
+  tab.press_in("Offer step 1 to Mali", "enter")
+  expect clock(tab) == "Day 1 · 4 offers" and tab.name_of(css(".prize .stars")) == "3 of 3 stars"
+}
+
+test "a plan outlasts starting over, and is judged by the new day's boats" {
+  set_time_limit(120s)
+  tab = open_with_a_sure_plan()
+  tab.click("Start over")
+  tab.click("Come back tomorrow")
+  expect clock(tab) == "Day 2 · 0 offers"
+  expect total(tab) == "The plan is sure. The list would still lack 1 coconut and 2 limes."
+}
+
+test "a plan doesn't tell of a dead end, and is put away once it leads to one" {
+  set_time_limit(120s)
+  tab = open_tab("/")
+  plan_step(tab, "Mali", "10 pineapples", "1 lime")
+  expect verdicts(tab) == ["A sure yes."] and tab.is_visible("Give up")
+  expect total(tab)
+    == "The plan is sure. The list would still lack 4 pineapples, 3 coconuts and 9 limes."
+
+  plan_step(tab, "Arun", "1 lime", "1 coconut")
+  tab.click("Offer step 1 to Mali")
+  expect tab.is_visible("That was too generous") and tab.count(css(".plan, .planning")) == 0
+  tab.click("Come back tomorrow")
+  expect steps(tab) == ["1. Arun: 1 lime for 1 coconut"]
+}
+
+test "an offer outside the plan takes off the first step if it's just that, and no other" {
+  set_time_limit(120s)
+  tab = open_tab("/")
+  plan_step(tab, "Arun", "1 pineapple", "2 coconuts")
+  plan_step(tab, "Mali", "1 pineapple", "1 lime")
+  offer_outside(tab, "Mali", "1 pineapple", "1 lime")
+  offer_outside(tab, "Arun", "2 pineapples", "4 coconuts")
+  expect steps(tab).size == 2
+  offer_outside(tab, "Arun", "1 pineapple", "2 coconuts")
+  expect steps(tab) == ["1. Mali: 1 pineapple for 1 lime"]
+}
+
+fn open_with_three_equal_steps() -> BrowserTab {
+  tab = open_tab("/")
+  for _ in 0..3 { plan_step(tab, "Arun", "1 pineapple", "2 coconuts") }
+  tab
+}
+
+test "a double click offers one step, and a later move doesn't take off another" {
+  set_time_limit(120s)
+  tab = open_with_three_equal_steps()
+  tab.double_click("Offer step 1 to Arun")
+  expect clock(tab) == "Day 1 · 1 offer" and steps(tab).size == 2
+  tab.click("Start over")
+  tab.click("Come back tomorrow")
+  expect steps(tab).size == 2
+}
+
+test "if two tabs offer the first step at once, one offer is made and one step goes" {
+  set_time_limit(120s)
+  (tab, elsewhere) = (open_with_three_equal_steps(), open_tab("/", browser: "other"))
+  elsewhere.store(:unsent, "pineapple-plan-1", tab.stored(:unsent, "pineapple-plan-1"))
+  elsewhere.click("Offer step 1 to Arun")
+  for key in ["pineapple-journal", "pineapple-plan-1"] {
+    tab.store(:unsent, key, elsewhere.stored(:unsent, key), is_heard: false)
+  }
+
+  tab.click("Offer step 1 to Arun")
+  expect clock(tab) == "Day 1 · 1 offer" and steps(tab).size == 2
+}
