@@ -7,7 +7,7 @@ import ./views/market_day { MarketDay }
 
 const config = site.Config { base: "./" }
 
-// A market's stars and chart are only wiped after the player has agreed to that.
+// A market's stars, chart and plan are only wiped after the player has agreed to that.
 claim before progress.forget(_) { dialog.confirm returned true }
 
 // Nothing else writes to the journal, so nothing else can take back a move.

@@ -3,7 +3,7 @@
 import json
 import storage
 import ./rules/boats { Cargo }
-import ./rules/builder { Number }
+import ./rules/builder { Number, last_number }
 import ./rules/plan { Plan }
 
 const prefix = "pineapple-plan-"
@@ -37,6 +37,16 @@ pub fn at(number: Number, opening: Cargo) -> Plan? {
   Plan.read(text_at(number) else return Plan(), opening)
 }
 
+// The markets that have a plan, whether or not it can be read.
+pub fn markets() -> List<Number> {
+  var planned = List<Number>()
+  for number in 1..=last_number {
+    if text_at(number) is not none { planned.push(number) }
+  }
+
+  planned
+}
+
 pub fn is_unsaved(number: Number) -> Bool { @unsaved.has(number) }
 
 // Changes the newest plan, which another tab may have saved. One that can't be read is replaced.
@@ -45,6 +55,11 @@ pub fn change(number: Number, opening: Cargo, make_change: fn(edit Plan)) {
   var changed = at(number, opening) else Plan()
   make_change(edit changed)
   save(number, if changed.steps.is_empty() { none } else { json.encode(changed) })
+}
+
+pub fn wipe(number: Number) {
+  read_again()
+  save(number, none)
 }
 
 fn save(number: Number, text: Text?) {

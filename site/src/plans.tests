@@ -1,6 +1,6 @@
 import test_tabs { BrowserTab, css, open_tab, role }
 import ./helpers {
-  cargo, leaves, offer, plan_step, plan_the_loop, says_yes, steps, the_loop, total, verdicts,
+  cargo, leaves, offer, plan_step, plan_the_loop, says_yes, steps, the_loop, total, verdicts, win,
 }
 
 with test_tabs
@@ -94,4 +94,77 @@ test "a plan that can't be saved says so, and is saved by a later change" {
   expect tab.count(css(".plan .alert")) == 0
   tab.reload()
   expect steps(tab) == the_loop
+}
+
+test "the warning lasts until the player next plans or moves in that market" {
+  set_time_limit(120s)
+  tab = open_tab("/?market=2")
+  tab.store(:unsent, "pineapple-plan-1", "[")
+  plan_step(tab, "Wayan", "1 pineapple", "1 lime")
+  tab.click("Offer step 1 to Wayan")
+  tab.visit("/?market=1")
+  tab.reload()
+  expect tab.texts(css(".alert")) == [warning]
+
+  match each("plan", "offer", "give up") {
+    "plan" => plan_step(tab, "Arun", "1 pineapple", "3 coconuts")
+    "offer" => offer(tab, "Arun", "1 pineapple", "3 coconuts")
+    else => {
+      tab.click("Give up")
+      tab.click("Show the answer")
+    }
+  }
+
+  expect tab.count(css(".alert")) == 0
+  tab.reload()
+  expect tab.count(css(".alert")) == 0
+}
+
+test "a damaged game costs no plan, and planning doesn't hide its warning" {
+  tab = open_tab("/")
+  tab.store(:unsent, "pineapple-plan-1", saved_step)
+  tab.store(:unsent, "pineapple-journal", each("\{", `{"moves":[[1,["shrug"]]]}`))
+  plan_step(tab, "Arun", "1 pineapple", "3 coconuts")
+  expect steps(tab).size == 2 and tab.count(css(".alert")) == 1
+}
+
+test "playing afresh wipes that market's plan, and no other" {
+  set_time_limit(120s)
+  tab = open_tab("/")
+  tab.store(:unsent, "pineapple-plan-2", saved_step)
+  plan_the_loop(tab)
+  plan_step(tab, "Arun", "1 pineapple", "1 coconut")
+  tab.click("Offer step 1 to Arun")
+  tab.click("Offer step 1 to Mali")
+  tab.click("Play it afresh")
+  tab.press("escape")
+  expect tab.stored(:unsent, "pineapple-plan-1") is not none
+  tab.click("Play it afresh")
+  tab.click("Wipe them")
+  expect tab.is_visible("Your plan") and steps(tab) == []
+  tab.visit("/?market=2")
+  expect steps(tab).size == 1
+}
+
+test "a question that's left open can't wipe a plan that another tab has made since" {
+  set_time_limit(120s)
+  (first, second) = (open_tab("/"), open_tab("/"))
+  win(first)
+  first.click("Play it afresh")
+  second.click("Play it afresh")
+  second.click("Wipe them")
+  plan_the_loop(second)
+  first.click("Wipe them")
+  expect steps(second) == the_loop
+}
+
+test "a question can't be answered from another market, where it would reach the wrong plan" {
+  set_time_limit(120s)
+  tab = open_tab("/?market=1")
+  tab.click("Market 1: Heron Creek")
+  tab.click(css("nav a[href$='=12']"))
+  tab.click("Give up")
+  expect tab.is_visible("Show the answer")
+  tab.back()
+  expect not tab.is_visible("Show the answer")
 }

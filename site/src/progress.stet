@@ -6,7 +6,6 @@ import ./rules/builder { Number }
 import ./rules/journal { Bookmark, Journal }
 import ./rules/plan { Change, Plan }
 import ./rules/score { Stars }
-import ./rules/sight { Sight }
 import ./rules/visit { Move, Visit }
 
 // Earlier releases saved in :local, where a crash can lose a minute of play. Their games come along
@@ -41,32 +40,25 @@ pub live has_unplaced_damage = @journal.damage.is_unplaced
 
 fn addressed_number() -> Number? { Number.of(try router.query("market")?.to_int()) }
 
-// A question that was left open can be answered after the player has gone to another market.
-fn sight_at(market: Number) -> Sight {
-  if market == @number { return @sight }
-  Visit.replay(builder.build(market), @journal.moves_at(market)).sight()
-}
-
 pub fn stars_at(market: Number) -> Stars { @journal.stars_at(market) }
 
-pub fn played_after(last: Int) -> List<Number> { @journal.played_after(last) }
+pub fn played_after(last: Int) -> List<Number> { @journal.played_after(last, plans.markets()) }
 
+// A bookmark is always of the open market, since a question closes when the player leaves.
 pub fn record(seen: Bookmark, move: Move) {
   bring_earlier_games()
   plans.read_again()
-  answered = sight_at(seen.market()).log.size
+  answered = @sight.log.size
   if not @saved.change(it => it.record(seen, move)) { return }
 
   // Any move drops a plan that can't be read, and an answer may take a step off one that can.
-  now = sight_at(seen.market())
-  plans.change(seen.market(), now.opening, it => {
-    if now.log.get(answered) is some(answer) { it.hear(answer) }
-  })
+  answer = @sight.log.get(answered)
+  plans.change(@number, @sight.opening, it => if answer is some(entry) { it.hear(entry) })
 }
 
 pub fn forget(seen: Bookmark) {
   bring_earlier_games()
-  @saved.change(it => it.forget(seen))
+  if @saved.change(it => it.forget(seen)) { plans.wipe(@number) }
 }
 
 pub fn change_plan(change: Change) {

@@ -109,11 +109,11 @@ fn is_placed(game: SavedGame, games: [SavedGame]) -> Bool {
 
 pub fn Journal.moves_at(self, number: Number) -> List<Move> { @moves.get(number) else [] }
 
-// The markets after this one that have a saved game, damaged or not, lowest first.
-pub fn Journal.played_after(self, last: Int) -> List<Number> {
+// The markets after this one that have a saved game, damaged or not, or a plan, lowest first.
+pub fn Journal.played_after(self, last: Int, planned: [Number]) -> List<Number> {
   claim every number: Number {
     result.has(number)
-      == (number > last and (not @moves_at(number).is_empty() or @damage.markets.has(number)))
+      == (number > last and (not @moves_at(number).is_empty() or @damage.markets.has(number) or planned.has(number)))
   }
 
   claim every i in 1..result.size { result[i - 1] < result[i] }
@@ -121,7 +121,7 @@ pub fn Journal.played_after(self, last: Int) -> List<Number> {
   var played = List<Number>()
   for number in 1..=builder.last_number {
     has_moves = @moves.get(number) is some(moves) and not moves.is_empty()
-    if number > last and (has_moves or @damage.markets.has(number)) { played.push(number) }
+    if number > last and (has_moves or @damage.markets.has(number) or planned.has(number)) { played.push(number) }
   }
 
   played
@@ -130,8 +130,6 @@ pub fn Journal.played_after(self, last: Int) -> List<Number> {
 // A game as it stood when the player looked at it. Another tab may play on while this one is still
 // asking a question, so every change has to say which game it was meant for.
 pub type Bookmark { number: Number, moves: List<Move> }
-
-pub fn Bookmark.market(self) -> Number { @number }
 
 pub fn Journal.bookmark(self, number: Number) -> Bookmark {
   claim result.number == number and result.moves == @moves_at(number)
@@ -158,8 +156,9 @@ pub fn Journal.record(edit self, seen: Bookmark, move: Move) -> ignorable Bool {
   true
 }
 
-// Only the game that the player saw can be wiped, and only if it's been won.
-pub fn Journal.forget(edit self, seen: Bookmark) {
+// Only the game that the player saw can be wiped, and only if it's been won. Returns whether it was.
+pub fn Journal.forget(edit self, seen: Bookmark) -> ignorable Bool {
+  claim result == old (@moves_at(seen.number) == seen.moves and @stars_at(seen.number) > 0)
   claim if old (@moves_at(seen.number) == seen.moves and @stars_at(seen.number) > 0) {
     not @moves.has(seen.number)
   } else {
@@ -168,8 +167,9 @@ pub fn Journal.forget(edit self, seen: Bookmark) {
 
   claim keeps_other_games(old self, self, seen.number)
 
-  if @moves_at(seen.number) != seen.moves { return }
-  if @stars_at(seen.number) > 0 { _ = @moves.swap_remove(seen.number) }
+  if @moves_at(seen.number) != seen.moves or @stars_at(seen.number) == 0 { return false }
+  _ = @moves.swap_remove(seen.number)
+  true
 }
 
 spec fn keeps_other_games(before: Journal, after: Journal, number: Number) -> Bool {

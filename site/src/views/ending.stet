@@ -22,7 +22,7 @@ pub view Ending(
     skip if running
 
     seen = progress.bookmark
-    detail = "This market's stars and chart will be wiped."
+    detail = "This market's stars, chart and plan will be wiped."
     if await dialog.confirm(
       "Play it afresh?",
       detail: detail,

@@ -1,5 +1,5 @@
 import test_tabs { BrowserTab, css, open_tab }
-import ../helpers { cargo, offer }
+import ../helpers { cargo, offer, plan_step, says_yes, steps, total, verdicts }
 
 with test_tabs
 
@@ -65,4 +65,36 @@ test "Tab goes down a long list in order, and never stops behind the buttons" {
     expect tab.is_focused(css("a[href$='={market}']"))
     expect not tab.bounding_box(css(":focus")).overlaps(tab.bounding_box(css("dialog footer")))
   }
+}
+
+test "a market that has only a plan is listed until that's cleared, and each keeps its own" {
+  set_time_limit(120s)
+  tab = open_tab("/?market=12")
+  plan_step(tab, "Arun", "2 pineapples", "1 coconut")
+  plan_step(tab, "Linh", "1 pineapple", "1 mangosteen")
+  plan_step(tab, "Wayan", "2 pineapples", "2 limes")
+  plan_step(tab, "Noor", "3 pineapples", "2 mangoes")
+  plan_step(tab, "Bao", "2 pineapples", "3 mangosteens")
+  expect verdicts(tab) == ["A sure yes.", says_yes(50), says_yes(50), says_yes(75), says_yes(33)]
+  expect total(tab).starts_with("6% ")
+
+  tab.visit("/?market=42")
+  plan_step(tab, "Bao", "3 pineapples", "9 limes")
+  tab.click("Market 42: Open water")
+  expect tab.texts(css(".off-the-map a")) == ["Market 42"]
+  expect tab.name_of(css(".off-the-map .stars")) == "0 of 3 stars"
+  tab.click(css("nav a[href$='=12']"))
+  expect steps(tab).size == 5
+
+  tab.visit("/?market=42")
+  tab.click("Clear the plan")
+  tab.click("Market 42: Open water")
+  expect tab.is_visible("The river") and tab.count(css(".off-the-map")) == 0
+}
+
+test "a market whose plan can't be read is listed, so that its warning can be found" {
+  set_time_limit(120s)
+  tab = open_map_after_giving_up_in([50])
+  for market in [50, 42, 3] { tab.store(:unsent, "pineapple-plan-{market}", "[") }
+  expect tab.texts(css(".off-the-map a")) == ["Market 42", "Market 50"]
 }
