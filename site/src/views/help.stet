@@ -1,4 +1,5 @@
 import widgets/dialog
+import ../rules/plan { most_steps }
 
 pub view Help(on.close) {
   <dialog.Dialog class="help" aria-label="How to play" on.close={on.close()}>
@@ -22,6 +23,10 @@ pub view Help(on.close) {
       </dd>
       <dt>"Each offer moves the sun."</dt>
       <dd>"Finish by noon for three stars, by sunset for two, or any time after for one."</dd>
+      <dt>"Planning is free."</dt>
+      <dd>
+        "Switch the baskets to “Plan” to line up as many as {most_steps} swaps without offering any. Each step is judged as if the earlier ones had been accepted, and is blocked if it's a sure no or its fruit wouldn't be there. To reorder steps, drag one, or press its handle and then tap its new place or use the arrow keys. “Offer step 1” makes a real offer, and a yes takes that step off the plan."
+      </dd>
       <dt>"You can get stuck."</dt>
       <dd>
         "Every market can be solved from the start of a day, but overpaying can put the list out of reach without the page noticing. “Start over” is the way out."

@@ -29,3 +29,9 @@ test "a player who is stuck unnoticed gets the same help, and can start over" {
   tab.click("Come back tomorrow")
   expect cargo(tab, 0) == "10 pineapples" and tab.texts(css(".clock h3")) == ["Day 2 · 0 offers"]
 }
+
+test "the help explains plans" {
+  words = read_help(open_tab("/"))
+  expect words.contains("line up as many as 12 swaps without offering any")
+  expect words.contains("“Offer step 1” makes a real offer")
+}
