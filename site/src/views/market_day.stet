@@ -182,17 +182,6 @@ pub view MarketDay(number: Number) {
           />
         }
       </OfferPanel>
-      <PlanPanel
-        sight={@sight}
-        people={@people}
-        steps={@steps}
-        walk={@walk}
-        changing={@changing}
-        on.add={begin_step()}
-        on.open={open_step(value)}
-        on.change={change_plan(value)}
-        on.offer={offer_step(value)}
-      />
     } else {
       <Ending
         number={number}
@@ -211,5 +200,18 @@ pub view MarketDay(number: Number) {
       supposed={@setting?.chart}
       weighed={@weighed}
     />
+    if @sight.stage == :haggling {
+      <PlanPanel
+        sight={@sight}
+        people={@people}
+        steps={@steps}
+        walk={@walk}
+        changing={@changing}
+        on.add={begin_step()}
+        on.open={open_step(value)}
+        on.change={change_plan(value)}
+        on.offer={offer_step(value)}
+      />
+    }
   </div>
 }

@@ -1,3 +1,4 @@
+.offer { outline: none }
 .offer > header { gap: 0 }
 h2 { flex: 1; outline: none; scroll-margin-block: 4rem 6rem }
 header button { padding-inline: 0.45rem }
@@ -25,8 +26,10 @@ footer {
 
 /* Whatever gets the focus is scrolled clear of the footer. */
 .mode button, header button, .trays :global(button) { scroll-margin-bottom: 6rem }
+.planning :global(button) { scroll-margin-bottom: 9rem }
 
 footer button { flex: none; min-height: 2.75rem; padding-inline: 1.25rem; font-size: 1rem; font-weight: 700 }
+footer .ghost { padding-inline: 0.5rem; font-weight: 400 }
 .outlook { flex: 1; margin: 0; color: var(--faded); line-height: 1.3 }
 b { color: var(--ink) }
 b.yes { color: var(--yes) }
@@ -35,4 +38,6 @@ b.no { color: var(--no) }
 @media (width < 44rem) {
   h2 { font-size: 1.2rem }
   footer { position: static }
+  .planning footer { flex-wrap: wrap; justify-content: end; gap: 0.5rem }
+  .planning .outlook { flex-basis: 100% }
 }

@@ -31,3 +31,16 @@ test "whatever the window's shape, no control that Tab reaches is under the foot
     tab.press("tab")
   }
 }
+
+test "nor is one while a step is being changed" {
+  set_time_limit(120s)
+  tab = open_tab("/")
+  helpers.plan_the_loop(tab)
+  tab.click("Remove step 1")
+  tab.resize(720, 440)
+  tab.press_in("Change step 1", "enter")
+  while not tab.is_focused("Cancel") {
+    expect not is_under_the_footer(tab, css(":focus"))
+    tab.press("tab")
+  }
+}

@@ -1,5 +1,5 @@
-.plan { grid-column: 1 / -1; grid-row: 2; outline: none }
-.plan > header { flex-wrap: wrap; gap: 0.4rem 1rem }
+.plan { grid-column: 1 / -1; outline: none }
+.plan > header { flex-wrap: wrap; justify-content: start; gap: 0.4rem 1rem }
 
 p { margin: 0; color: var(--faded); line-height: 1.4 }
 b { color: var(--ink) }
@@ -17,11 +17,7 @@ b.no { color: var(--no) }
 .steps > :global(li:has(.idle)) { border-style: dashed; background: none }
 .steps > :global(li:has(.open)) { box-shadow: 0 0 0 2px var(--pencil) }
 
-.planned { display: grid; flex: 1; grid-template-columns: minmax(0, 1fr) auto; align-items: center; gap: 0.15rem; min-width: 0; font-size: 0.9rem }
+.planned { display: grid; flex: 1; grid-template-columns: minmax(0, 1fr) auto; align-items: center; gap: 0.15rem; min-width: 0; padding-block: 0.3rem; font-size: 0.9rem }
 .planned > p { grid-column: 1 }
 .tools { display: grid; grid-area: 1 / 2 / span 3 }
 .deal { display: flex; flex-wrap: wrap; align-items: center; gap: 0 0.5rem; color: var(--ink); font-size: 1rem }
-
-@media (width < 44rem) {
-  .plan { grid-row: auto }
-}

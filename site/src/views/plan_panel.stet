@@ -69,7 +69,12 @@ pub view PlanPanel(
       </div>
     }
     if @rows.first() is some(first) {
-      <FirstOffer first={first} latest={sight.offers_today().last()} people={people} on.offer={on.offer(first.step)}/>
+      <FirstOffer
+        first={first}
+        latest={sight.offers_today().last()}
+        people={people}
+        on.offer={on.offer(first.step)}
+      />
       <Sortable
         class="steps"
         label="Steps"
@@ -108,7 +113,8 @@ view FirstOffer(first: Row, latest: Entry?, people: List<Person>, on.offer) {
     <p>
       "This is a real offer, and a yes is binding."
       if latest is some(entry) {
-        " Last time, " <b class={if entry.is_yes { "yes" } else { "no" }}>
+        " Last time, "
+        <b class={if entry.is_yes { "yes" } else { "no" }}>
           "{people[entry.offer.to].title} said {if entry.is_yes { "yes" } else { "no" }}."
         </b>
       }

@@ -1,4 +1,4 @@
-import test_tabs { BrowserTab, css, open_tab }
+import test_tabs { BrowserTab, css, open_blank_tab, open_tab, wait }
 import ../helpers {
   cargo, fill_baskets, leaves, move_step, offer_outside, plan_step, plan_the_loop, says_yes, steps,
   the_loop, total, verdicts,
@@ -164,4 +164,41 @@ test "a step that isn't needed counts for nothing, and today's offers count towa
 fn ask_for_one_lime_less(tab: BrowserTab) {
   tab.click("Get fewer limes")
   tab.click("Make the offer")
+}
+
+test "a step can be planned and offered by the keys alone" {
+  set_time_limit(120s)
+  tab = open_tab("/")
+  tab.focus("Give up")
+  for control in [
+    "Plan",
+    "Give more pineapples",
+    "Get more limes",
+    "Add to the plan",
+    "Offer step 1 to Mali",
+  ] {
+    while not tab.is_focused(control) { tab.press("tab") }
+    tab.press("enter")
+  }
+
+  expect cargo(tab, 0) == "9 pineapples and 1 lime" and steps(tab) == []
+  expect tab.count(css(".plan:focus")) == 1
+}
+
+test "on a small phone, steps are moved by taps, and everything fits" {
+  set_time_limit(120s)
+  tab = open_blank_tab()
+  tab.add_touch_screen()
+  tab.resize(320, 568)
+  tab.visit("/")
+  plan_the_loop(tab)
+  tab.tap("Move step 2")
+  tab.tap(css(".steps > :first-child .deal"))
+  expect verdicts(tab) == ["Blocked: your boat lacks 5 coconuts.", unjudged]
+
+  wait(1s)
+  tab.tap("Change step 1")
+  expect not tab.overflows_horizontally(css("html"))
+  heading = tab.bounding_box(css("h2", text: "Change step 1 with Mali"))
+  expect heading.y >= 0.0 and heading.y + heading.height <= 568.0
 }
