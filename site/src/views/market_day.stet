@@ -28,11 +28,11 @@ pub view MarketDay(number: Number) {
 
   live sight = progress.sight
   live people = List.filled_by(@sight.cargo.stocks.size, boat => cast.person(number, boat))
-  live charts = List.filled_by(@people.size, trader => @sight.chart_of(trader))
   live person = @people[@chosen]
 
   live steps = progress.plan.steps
   live walk = Walk(@sight, progress.plan.offers())
+  live charts = @walk.charts  // These are the real ones, which are slow to work out twice.
   live is_planning = @wants_to_plan and @sight.stage == :haggling
 
   // If the step that was opened has gone, the baskets are for a new one.
