@@ -75,6 +75,9 @@ pub fn offer_outside(tab: BrowserTab, trader: Str, give: Str, get: Str) {
 // Moves a step by the keys. The first is 1.
 pub fn move_step(tab: BrowserTab, from: Int, to: Int) {
   tab.press_in("Move step {from}", "space")
-  for _ in 0..(to - from).abs() { tab.press(if to < from { "left" } else { "right" }) }
+  for _ in 0..(to - from).abs() {
+    tab.press(if to < from { "left" } else { "right" })
+  }
+
   tab.press("space")
 }

@@ -1,4 +1,5 @@
 // What a trader's answers reveal. Nothing here is ever given the trader's real values.
+import ./boats { Offer }
 import ./fruit { Basket, Fruit }
 import ./values { Swap, Value, Values, top_value }
 
@@ -70,11 +71,22 @@ pub fn Chart.after(self, answer: Answer) -> Chart {
   Chart { possible: @possible.filter(values => values.accepts(answer.swap) == answer.is_yes) }
 }
 
-// The same, after several more.
-pub fn Chart.after_all(self, answers: [Answer]) -> Chart {
-  claim result.possible == @possible.filter(values => fits(values, answers))
+// The combinations that accept each of these offers that's to this trader.
+pub spec fn Chart.accepting(self, trader: Int, offers: [Offer]) -> [Values] {
+  @possible.filter(values => every offer in offers {
+    offer.to != trader or values.accepts(offer.swap)
+  })
+}
 
-  Chart { possible: @possible.filter(values => fits(values, answers)) }
+// Returns a trader's chart as it would be if they had accepted their steps of a plan.
+pub fn Chart.supposing(self, trader: Int, steps: [Offer]) -> Chart {
+  claim result.possible == @accepting(trader, steps)
+
+  Chart {
+    possible: @possible.filter(
+      values => steps.all(step => step.to != trader or values.accepts(step.swap))
+    ),
+  }
 }
 
 // Counts the possibilities that give this fruit each value, from 1 up. A count of 0 is crossed off.

@@ -113,7 +113,10 @@ pub fn Journal.moves_at(self, number: Number) -> List<Move> { @moves.get(number)
 pub fn Journal.played_after(self, last: Int, planned: [Number]) -> List<Number> {
   claim every number: Number {
     result.has(number)
-      == (number > last and (not @moves_at(number).is_empty() or @damage.markets.has(number) or planned.has(number)))
+      == (number > last
+        and (not @moves_at(number).is_empty()
+          or @damage.markets.has(number)
+          or planned.has(number)))
   }
 
   claim every i in 1..result.size { result[i - 1] < result[i] }
@@ -121,7 +124,9 @@ pub fn Journal.played_after(self, last: Int, planned: [Number]) -> List<Number> 
   var played = List<Number>()
   for number in 1..=builder.last_number {
     has_moves = @moves.get(number) is some(moves) and not moves.is_empty()
-    if number > last and (has_moves or @damage.markets.has(number) or planned.has(number)) { played.push(number) }
+    if number > last and (has_moves or @damage.markets.has(number) or planned.has(number)) {
+      played.push(number)
+    }
   }
 
   played
@@ -156,7 +161,8 @@ pub fn Journal.record(edit self, seen: Bookmark, move: Move) -> ignorable Bool {
   true
 }
 
-// Only the game that the player saw can be wiped, and only if it's been won. Returns whether it was.
+// Only the game that the player saw can be wiped, and only if it's been won. Returns whether it
+// was.
 pub fn Journal.forget(edit self, seen: Bookmark) -> ignorable Bool {
   claim result == old (@moves_at(seen.number) == seen.moves and @stars_at(seen.number) > 0)
   claim if old (@moves_at(seen.number) == seen.moves and @stars_at(seen.number) > 0) {

@@ -29,15 +29,24 @@ pub fn Plan.new() -> Plan { Plan { steps: [] } }
 
 // Returns none unless the text is a plan that could have been picked from these boats.
 pub fn Plan.read(text: Str, opening: Cargo) -> Plan? {
-  plan = try json.try_decode<Plan>(text)
-  all = opening.all_fruit()
-  is_sound = plan.offers().all(offer => {
-    0 <= offer.to < opening.stocks.size
-      and all.covers(offer.swap.give)
-      and all.covers(offer.swap.get)
-  })
+  claim every saved: Plan {
+    if json.spells(text, saved) {
+      result
+        == (if every step in saved.steps { is_in_market(step.offer, opening) } {
+          some(saved)
+        } else {
+          none
+        })
+    }
+  }
 
-  if is_sound { plan } else { none }
+  plan = try json.try_decode<Plan>(text)
+  if plan.steps.all(step => is_in_market(step.offer, opening)) { plan } else { none }
+}
+
+fn is_in_market(offer: Offer, opening: Cargo) -> Bool {
+  all = opening.all_fruit()
+  0 <= offer.to < opening.stocks.size and all.covers(offer.swap.give) and all.covers(offer.swap.get)
 }
 
 pub fn Plan.offers(self) -> List<Offer> { @steps.map(step => step.offer) }

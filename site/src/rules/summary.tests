@@ -12,7 +12,7 @@ const sell = offer(1, 5, :mango, 10, :coconut)
 
 fn summary_after(moves: [Move], offers: [Offer]) -> Summary? {
   sight = Visit.replay(small_market(), moves).sight()
-  sum_up(sight, Walk(sight, offers))
+  sum_up(Walk(sight, offers))
 }
 
 test "a plan that's empty or blocked has no summary" {
@@ -38,7 +38,7 @@ test "a half is rounded up, and a doubt is never rounded away" {
   nearly = Swap { give: Basket { counts: [1, 4, 0, 1, 0] }, get: Basket.of(:coconut, 1) }
   var sight = Visit(small_market()).sight()
   sight.cargo.hold = nearly.give
-  expect sum_up(sight, Walk(sight, [Offer { to: 1, swap: nearly }]))?.forecast == Forecast.open(99)
+  expect sum_up(Walk(sight, [Offer { to: 1, swap: nearly }]))?.forecast == Forecast.open(99)
 }
 
 // A swap is drawn as choices among the fruit that's there, so that most steps can go ahead.
@@ -131,10 +131,10 @@ test "verdicts and summaries agree with a plain model" (shape: u8, real: Few, pl
   walk = Walk(sight, offers)
   expect walk.verdicts == verdicts
   if offers.is_empty() or model.stop == :blocked {
-    expect sum_up(sight, walk) is none
+    expect sum_up(walk) is none
   } else {
     stars = score.stars_for(sight, sight.log.size + model.needed)
-    expect sum_up(sight, walk) == Summary {
+    expect sum_up(walk) == Summary {
       outcome: if model.stop == :full {
         :fills(stars)
       } else {

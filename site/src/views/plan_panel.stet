@@ -40,7 +40,7 @@ pub view PlanPanel(
     <header>
       <h2>"Your plan"</h2>
       <p class="total" aria-live="polite" aria-atomic="true">
-        if summary.sum_up(sight, walk) is some(total) {
+        if summary.sum_up(walk) is some(total) {
           <Total total={total}/>
         } else if @rows.first_where(row => row.verdict.is_blocked()) is some(row) {
           <b class="no">"Blocked at step {row.number}."</b>
