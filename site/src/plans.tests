@@ -1,4 +1,4 @@
-import test_tabs { BrowserTab, css, open_tab, role }
+import test_tabs { TabStorageArea, css, open_tab, role }
 import ./helpers {
   cargo, leaves, offer, plan_step, plan_the_loop, says_yes, steps, the_loop, total, verdicts, win,
 }
@@ -167,4 +167,13 @@ test "a question can't be answered from another market, where it would reach the
   expect tab.is_visible("Show the answer")
   tab.back()
   expect not tab.is_visible("Show the answer")
+}
+
+test "a game that was saved before plans opens with an empty one" {
+  tab = open_tab("/")
+  area = each(TabStorageArea.local, TabStorageArea.unsent)
+  tab.store(area, "pineapple-journal", `{"moves":[[1,["give_up","next_day"]]],"last_played":1}`)
+  tab.reload()
+  expect tab.texts(css(".clock h3")) == ["Day 2 · 0 offers"] and tab.count(role(:alert)) == 0
+  expect tab.is_visible("Your plan") and steps(tab) == []
 }

@@ -130,6 +130,9 @@ test "verdicts and summaries agree with a plain model" (shape: u8, real: Few, pl
 
   walk = Walk(sight, offers)
   expect walk.verdicts == verdicts
+
+  // So no step that's picked from these boats is too large to be read back.
+  expect walk.cargos.all(cargo => cargo.all_fruit() == sight.opening.all_fruit())
   if offers.is_empty() or model.stop == :blocked {
     expect sum_up(walk) is none
   } else {
