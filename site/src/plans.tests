@@ -141,7 +141,7 @@ test "playing afresh wipes that market's plan, and no other" {
   expect tab.stored(:unsent, "pineapple-plan-1") is not none
   tab.click("Play it afresh")
   tab.click("Wipe them")
-  expect tab.is_visible("Your plan") and steps(tab) == []
+  expect tab.is_visible("Your plan") and steps(tab) == [] and tab.is_visible("Make the offer")
   tab.visit("/?market=2")
   expect steps(tab).size == 1
 }

@@ -86,7 +86,7 @@ pub view MarketDay(number: Number) {
     if not @is_planning { row_to(step.offer.to) }
     progress.record(progress.bookmark, :offer(step.offer))
     if not @is_planning and @sight.log.last()?.is_yes == true { @picked = Swap {} }
-    close_step_if_gone()
+    if @sight.stage == :haggling { close_step_if_gone() } else { put_baskets_away() }
   }
 
   fn leave(move: Move) {
