@@ -13,7 +13,8 @@ pub data Summary { outcome: Outcome, forecast: Forecast }
 // Returns none for a plan that's empty or blocked.
 pub fn sum_up(walk: Walk) -> Summary? {
   claim (result is none)
-    == (walk.offers.is_empty() or any verdict in walk.verdicts { verdict.is_blocked() })
+    == (walk.offers.is_empty()
+      or any verdict in walk.verdicts { verdict is :short(_, _) | :weighed(:sure_no, _) })
 
   claim if result is some(summary) {
     any needed in 0..=walk.offers.size { is_summary(summary, walk, needed) }

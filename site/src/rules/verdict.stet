@@ -82,8 +82,9 @@ spec fn is_verdict(
   left: [Values],
 ) -> Bool {
   stock = cargo.stocks.get(offer.to) else return false
-  is_after_block = any other in earlier { other.is_blocked() }
-  is_reached = not cargo.hold.covers(list) and every other in earlier { other.can_go_ahead() }
+  is_after_block = any other in earlier { other is :short(_, _) | :weighed(:sure_no, _) }
+  is_reached = not cargo.hold.covers(list)
+    and every other in earlier { other is :weighed(:sure_yes | :open(_), _) }
   has_fruit = cargo.hold.covers(offer.swap.give) and stock.covers(offer.swap.get)
   match verdict {
     :unjudged => is_after_block
