@@ -2,7 +2,7 @@
 
 A haggling puzzle at a floating market. You arrive with ten pineapples and a shopping list. Each trader secretly values every fruit, and all that you ever hear is yes or no. A yes is binding.
 
-Choose a boat, pick fruit for both baskets, and make the offer. The chart crosses off the values that the answer rules out, and its Everyone tab shows where a fruit is cheap and where it's prized. Each offer moves the sun. Fill the list by noon for three stars, by sunset for two, or later for one.
+Choose a boat, pick fruit for both baskets, and make the offer. The chart crosses off the values that the answer rules out, and its Everyone tab shows where a fruit is cheap and where it's prized. Each offer moves the sun. Fill the list by noon for three stars, by sunset for two, or later for one. Switch the baskets to "Plan" to try out a chain of swaps before you offer any.
 
 Twelve markets are on the map, and there are 999 in all. `?market=42` is the same puzzle for everyone, so you can send it to a friend. Games are saved in the browser.
 
@@ -31,6 +31,14 @@ While the day lasts, each market has a plan of up to 12 steps. A step is one swa
 - **One button offers the first step,** unless that's blocked, and makes one ordinary offer for each press. A yes to exactly the first step takes it off the plan, however it was offered. Any other answer leaves the steps alone.
 - **A plan is saved with its market,** and lasts through a new day. It's put away while the day is over, and "Play it afresh" wipes it. A market off the map that has only a plan is listed under the river, with no stars.
 - **A plan that can't be read** is dropped, and its market warns of that until you next plan or move there. It costs no game and no other plan.
+
+The ticket left these open:
+
+- **After a blocked step,** steps can still be added and changed. Their shelves go by as much of each earlier basket as would be there, and their scales and preview by the steps before the block. A step that lacks fruit says just that, with no outlook.
+- **The preview crosses nothing off.** It fades the part of each bar that would refuse an earlier step.
+- **Going back to "Real offer" empties the baskets,** so that a step can't be offered by mistake. A double click on "Offer step 1" counts as one press.
+- **Planning isn't playing.** It doesn't change which market the page opens at, or end the warning about a damaged game.
+- **A market whose plan can't be read stays listed** under the river until its warning ends, as one with a damaged game does.
 
 Two things must always hold:
 
@@ -64,6 +72,14 @@ The chart:
 - The range under a basket runs from the least that it could be worth to the most.
 - The scales settle on a position exactly when everything that's left on the chart gives it. They waver between level and your side exactly when it allows both of those, and not the trader's side.
 
+Plans:
+
+- A plan has at most 12 steps, each with fruit in both baskets. Adding, changing, removing or moving one leaves the others as they were, and in order. A yes to exactly the first step takes it off, and no other answer changes the plan.
+- Each step is judged by the rules that are written out as `is_verdict` in verdict.stet. They say just when it's a sure yes, a sure no, short of fruit, not judged or not needed. The missing pieces and what your boat would hold are exact, and a percentage is from 1 to 99, and less than a point away.
+- A plan has a summary exactly when it's neither empty nor blocked. That has just what the list would lack, or the stars. It's sure exactly when every needed step is a sure yes. Otherwise it has the share of the traders' combinations that accept them all, with halves rounded up, from 1 to 99. That this equals the steps' shares multiplied is only tested.
+- If a plan is called sure and fills the list, offering its steps in order wins, with the stars that it showed. No dead end can cut that short. That the button offers them, one after another, is only tested.
+- Whatever is planned, the charts go by the real answers alone.
+
 Secrets:
 
 - The values and the route are given out exactly when you've won or given up.
@@ -77,14 +93,15 @@ Stars and saved games:
 - A journal that has any games reads back just as it was written.
 - Once a damaged journal has been split into games, each market gets its own if that can be read and no other game has its number, and otherwise gets none. Just the markets that have lost a game are marked as damaged, and the text of each lost game is kept. Splitting the text, finding a damaged game's number, and putting the journal back together are only tested.
 - No market that has a game is marked as damaged. A move or a wipe leaves the other markets' marks, and the kept text, alone.
-- The list off the map has just the markets above a given number that have moves or are marked as damaged, each once and lowest first. That the map passes 12 is only tested.
+- The list off the map has just the markets above a given number that have moves, are marked as damaged or are said to have a plan, each once and lowest first. That the map passes 12, and finds the markets that have plans, is only tested.
 
 No proof covers what a view draws, or whether it passes the rules the right trader and baskets. One is about the page itself: it only wipes a game after you've said yes in a dialog. That assumes that pages behave as Stet's model of them says.
 
 ### Checked by the compiler
 
 - No view can build a market, replay moves or read the secrets in either. The views get a game from progress.stet, as its sight, its solution and its stars. The lines that see to this are in package.stet.
-- The page only writes to storage to record a move or to wipe a game.
+- The page only writes to storage to record a move, to wipe a game or to change a plan. It's proved that a plan is only written under a plan's key, so planning can't touch a game.
+- A plan is judged from a `Sight` and its steps, and nothing else, so it tells no more than the sight does.
 
 ### Checked at run time
 
@@ -95,6 +112,7 @@ Each time that a market is built, it's checked that you start with ten pineapple
 - Each of the 999 numbers does give a market, whose route leaves two pineapples to spare.
 - Saved games keep their meaning. One fingerprint covers the values, stock, list and route of all 999 markets. Another covers the dead-end search in each, but only after overpaying at a stop on the route. The page also opens games that the first release saved, for all twelve markets on the map.
 - The order of a trader's answers, the reason given for an offer that can't be made, the number of offers before noon, and the total overpaid.
+- The shelves, scales and preview for a step that's being picked, clearing a plan, and telling a damaged plan from a sound one.
 - What the page draws and says, its controls, and its use of the browser's storage, including from two tabs, after a crash and when that's damaged.
 
 The number of offers that fit before noon was chosen by judgment, and hasn't been tried on players.
@@ -119,10 +137,15 @@ The games are saved together, as one JSON text, and each begins with its market'
 
 A lost game's text stays in the journal for good, under `damage`. A journal that can't be read at all is copied to "pineapple-journal.unread" at the next move, or stays where the first release saved it.
 
+Each plan is saved by itself, under "pineapple-plan-" and its market's number, so damage to one can't reach anything else. It's dropped if it isn't a plan, or names a trader or more of a fruit than its market has. Its text isn't kept once the warning ends. Damage that still reads as a plan isn't noticed, and is judged like any other plan.
+
+If storage is full, a plan says that it couldn't be saved, and lasts until the page closes. A plan and its game are two writes, so if only the game's is refused, a reload takes back a yes without bringing back its step.
+
 ## The code
 
 - site/src/rules has the game, with no vars or views. Start with boats.stet, chart.stet and visit.stet. sight.stet is what the views get, and game.stet and secrecy.stet have the proofs about whole games.
+- plan.stet there has a plan's steps, verdict.stet judges each, summary.stet sums them up, and sure_plan.stet proves that a sure one wins. site/src/plans.stet saves them.
 - site/src/progress.stet saves each game as its moves, which are replayed through the rules. So a change to builder.stet or to the search in dead_end.stet can change what saved games mean, and the fingerprints in their tests watch for that. rules/journal.stet reads what was saved, damaged or not.
 - site/src/views has the screens, and site/src/art has the drawings.
 
-The page uses Stet's look, dialogs, tabs and icons. It leaves out extra/data_table, since its lists are pictures and links in a fixed order, with nothing to sort or search. The one that can grow long, under the river, uses a loop's `row_height`. It leaves out toasts too, since an answer belongs beside its trader and should stay until the next offer.
+The page uses Stet's look, dialogs, tabs and icons, and extra/sortable for a plan's steps. The switch between a real offer and the plan is the look's segmented buttons and not tabs, since both use the same baskets. It leaves out extra/data_table, since its lists are pictures and links in a fixed order, with nothing to sort or search. The one that can grow long, under the river, uses a loop's `row_height`. It leaves out toasts too, since an answer belongs beside its trader and should stay until the next offer.
