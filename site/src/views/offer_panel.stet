@@ -41,7 +41,7 @@ pub view OfferPanel(
         </button>
       </div>
       <small>
-        if is_planning { "Nothing here is offered." } else { "A yes is binding." }
+        if is_planning { "Nothing here is offered." } else { "A yes here is binding." }
       </small>
     </div>
     <header>
