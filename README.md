@@ -28,6 +28,7 @@ While the day lasts, each market has a plan of up to 12 steps. A step is one swa
 
 - **A step** is judged as if every earlier one had been accepted: by what the boats would then hold, and by its trader's chart, narrowed by their earlier steps. It's blocked if it's a sure no or needs fruit that wouldn't be there, and then the later ones aren't judged. Steps after the list would be full aren't needed, and count for nothing.
 - **The whole plan,** unless it's empty or blocked, shows what the list would still lack, or else the stars, counting today's offers and one for each needed step. Its percentage is the steps' exact shares multiplied, rounded once with halves up, and kept from 1 to 99. It's only called sure if every needed step is a sure yes.
+- **While you're planning,** that summary is repeated under the baskets, or the step at which the plan is blocked. An empty plan has no such line.
 - **One button offers the first step,** unless that's blocked, and makes one ordinary offer for each press. A yes to exactly the first step takes it off the plan, however it was offered. Any other answer leaves the steps alone.
 - **A plan is saved with its market,** and lasts through a new day. It's put away while the day is over, and "Play it afresh" wipes it. A market off the map that has only a plan is listed under the river, with no stars.
 - **A plan that can't be read** is dropped, and its market warns of that until you next plan or move there. It costs no game and no other plan.
@@ -44,6 +45,24 @@ Two things must always hold:
 
 1. A plan that's called sure, and fills the list, really does win when its steps are offered in order, with the stars that it showed.
 2. Planning is free, and tells no secrets. It never moves fruit or the sun, or changes a real chart. All that it shows comes from the boats, the list and the answers so far.
+
+## The receipt
+
+The screen that ends the day has a receipt. It has a numbered line for each offer that was accepted today, oldest first, with the trader and both baskets. With no trades, it says so.
+
+- **Each line says what it overpaid:** how much more your basket was worth to its trader than theirs, in pineapples, as an exact fraction. One that overpaid nothing reads "even". The total is at the foot.
+- **The costliest trade is named in words.** In a tie it's the earliest, and if all were even there's none.
+- **It isn't saved,** but worked out from the game's moves, so it's the same after a reload, and older games have one too.
+
+The ticket left these open:
+
+- **At a dead end, the receipt lists the trades without amounts,** and has no costliest trade and no total until you press "Show the answer". The amounts would give away the traders' values, which are secret until you've won or given up.
+- **It's under that screen's buttons,** so that a long one doesn't push them out of reach.
+
+Two things must always hold:
+
+1. The receipt has exactly today's accepted trades. Applied in order to your ten pineapples, they give what's in your boat.
+2. No amount on it is ever wrong, and the amounts add up to its total.
 
 ## The rules that it keeps
 
