@@ -1,6 +1,5 @@
 // Each offer moves the sun, and the time at which the list is filled decides the stars.
 import ./sight { Sight }
-import ./visit { Solution }
 
 pub type Stars = Int where 0 <= it <= 3
 pub type Hour = dawn | morning | afternoon | dusk | night
@@ -39,12 +38,4 @@ pub fn stars_earned(sight: Sight) -> Stars {
   claim (result >= 2) == (is_first_day_win and offers <= 2 * noon(sight))
 
   if sight.stage == :filled { stars_for(sight, sight.offers_today().size) } else { 0 }
-}
-
-// Adds up what the traders have gained today, each by their own values.
-pub fn overpaid(sight: Sight, solution: Solution) -> Int {
-  sight.offers_today().filter(entry => entry.is_yes).sum(entry => {
-    values = solution.values[entry.offer.to]
-    values.worth(entry.offer.swap.give) - values.worth(entry.offer.swap.get)
-  })
 }

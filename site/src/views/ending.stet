@@ -3,13 +3,13 @@ import widgets/dialog
 import ../cast { Person }
 import ../progress
 import ../rules/builder { Number, last_number }
+import ../rules/receipt { Receipt }
 import ../rules/score
-import ../rules/values { pineapple_value }
 import ../rules/sight { Sight, Stage }
 import ../rules/visit { Move, Solution }
 import ./answer_key { AnswerKey }
 import ./day_clock { StarRow }
-import ./fraction { Fraction }
+import ./receipt_view { Pineapples, ReceiptView }
 
 pub view Ending(
   number: Number,
@@ -18,6 +18,8 @@ pub view Ending(
   people: List<Person>,
   on.move: Move,
 ) {
+  live receipt = Receipt(sight, solution)
+
   action ask_to_replay() {
     skip if running
 
@@ -40,9 +42,9 @@ pub view Ending(
     <h2 key={sight.stage} tabindex="-1" autofocus>{headline(sight.stage)}</h2>
     <p class="summary">
       match sight.stage {
-        :filled if solution is some(revealed) => <Reckoning
+        :filled if @receipt.costs is some(costs) => <Reckoning
           offers={sight.offers_today().size}
-          overpaid={score.overpaid(sight, revealed)}
+          overpaid={costs.total}
         />
         :stranded => "You've given away so much that no swaps can fill the list now. {tomorrow}"
         else => "{tomorrow}"
@@ -64,6 +66,7 @@ pub view Ending(
         <button class="primary" on.click={on.move(:next_day)}>"Come back tomorrow"</button>
       }
     </footer>
+    <ReceiptView receipt={@receipt} people={people}/>
   </section>
 }
 
@@ -81,7 +84,6 @@ view Reckoning(offers: Int, overpaid: Int) {
   if overpaid == 0 {
     "you never overpaid."
   } else {
-    "you overpaid by " <Fraction top={overpaid} bottom={pineapple_value}/>
-    if overpaid > pineapple_value { " pineapples in all." } else { " pineapple in all." }
+    "you overpaid by " <Pineapples worth={overpaid}/> " in all."
   }
 }
