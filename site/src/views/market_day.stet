@@ -9,6 +9,7 @@ import ../rules/draft
 import ../rules/fruit { Basket }
 import ../rules/plan { Change, Step, most_steps }
 import ../rules/score
+import ../rules/summary
 import ../rules/values { Swap }
 import ../rules/verdict { Walk }
 import ../rules/visit { Move }
@@ -17,7 +18,7 @@ import ./ending { Ending }
 import ./errand_panel { ErrandPanel }
 import ./masthead { Masthead }
 import ./moorings { Moorings }
-import ./offer_panel { OfferPanel, RealFooter, StepFooter }
+import ./offer_panel { OfferPanel, PlanRecap, RealFooter, StepFooter }
 import ./plan_panel { PlanPanel }
 
 pub view MarketDay(number: Number) {
@@ -33,6 +34,7 @@ pub view MarketDay(number: Number) {
   live steps = progress.plan.steps
   live walk = Walk(@sight, progress.plan.offers())
   live charts = @walk.charts  // These are the real ones, which are slow to work out twice.
+  live total = summary.sum_up(@walk)
   live is_planning = @wants_to_plan and @sight.stage == :haggling
 
   // If the step that was opened has gone, the baskets are for a new one.
@@ -162,6 +164,11 @@ pub view MarketDay(number: Number) {
         on.pick={@picked = value}
         on.next_boat={row_to((@chosen + 1) % @people.size)}
       >
+        view recap() {
+          if @is_planning and not @steps.is_empty() {
+            <PlanRecap total={@total} verdicts={@walk.verdicts}/>
+          }
+        }
         if @setting is some(setting) {
           <StepFooter
             setting={setting}
@@ -206,6 +213,7 @@ pub view MarketDay(number: Number) {
         people={@people}
         steps={@steps}
         walk={@walk}
+        total={@total}
         changing={@changing}
         on.add={begin_step()}
         on.open={open_step(value)}

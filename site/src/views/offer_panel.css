@@ -11,6 +11,7 @@ header button { padding-inline: 0.45rem }
 .planning [aria-pressed="true"], .pencil { background: var(--pencil); color: white }
 
 .trays { display: grid; grid-template-columns: repeat(auto-fit, minmax(min(14rem, 100%), 1fr)); gap: 0.6rem }
+.recap { margin: 0; color: var(--faded); line-height: 1.4 }
 
 /* The button stays in reach in a short window. */
 footer {

@@ -7,12 +7,13 @@ import ../rules/plan { most_steps }
 import ../rules/reading { Forecast }
 import ../rules/values { Swap }
 import ../rules/sight { Obstacle, Sight }
-import ../rules/verdict { Setting }
-import ./plan_panel { VerdictLine }
+import ../rules/summary { Summary }
+import ../rules/verdict { Setting, Verdict }
+import ./plan_panel { SummaryLine, VerdictLine }
 import ./scales { Scales }
 import ./tray { Tray }
 
-// The children are a RealFooter or a StepFooter.
+// The children are a RealFooter or a StepFooter. `recap` goes just under the baskets.
 pub view OfferPanel(
   title: Str,
   is_planning: Bool,
@@ -20,6 +21,7 @@ pub view OfferPanel(
   person: Person,
   chart: Chart,
   offer: Offer,
+  recap: view(),
   children: view(),
   on.planning: Bool,
   on.pick: Swap,
@@ -62,9 +64,16 @@ pub view OfferPanel(
       <Tray swap={offer.swap} side={:give} supply={cargo.hold} on.pick={on.pick(value)}/>
       <Tray swap={offer.swap} side={:get} supply={cargo.stocks[offer.to]} on.pick={on.pick(value)}/>
     </div>
+    recap()
     <Scales chart={chart} swap={offer.swap} person={person}/>
     children()
   </section>
+}
+
+// The plan's summary is repeated here, since on a phone the plan and the list are out of sight.
+// A screen reader already hears it change in the plan, so this isn't a live region too.
+pub view PlanRecap(total: Summary?, verdicts: List<Verdict>) {
+  <p class="recap">"Your plan: " <SummaryLine total={total} verdicts={verdicts}/></p>
 }
 
 pub view RealFooter(sight: Sight, person: Person, chart: Chart, offer: Offer, on.offer) {

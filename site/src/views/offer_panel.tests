@@ -44,3 +44,38 @@ test "nor is one while a step is being changed" {
     tab.press("tab")
   }
 }
+
+fn recap(tab: BrowserTab) -> List<Text> { tab.texts(css(".offer .recap")) }
+
+test "while planning on a phone, the plan's summary is beside the baskets" {
+  set_time_limit(120s)
+  tab = open_tab("/")
+  tab.resize(390, 800)
+  helpers.plan_step(tab, "Arun", "4 pineapples", "8 coconuts")
+  expect recap(tab)
+    == ["Your plan: 25% of the combinations accept every step. The list would still lack 10 limes."]
+
+  helpers.plan_step(tab, "Mali", "5 coconuts", "10 limes")
+  expect recap(tab) == ["Your plan: 6% of the combinations accept every step. It fills the list."]
+  expect tab.name_of(css(".recap .stars")) == "3 of 3 stars"
+  expect not tab.overflows_horizontally(css("html"))
+
+  // It's in sight together with both baskets.
+  (baskets, line) = (tab.bounding_box(css(".trays")), tab.bounding_box(css(".recap")))
+  expect baskets.y >= 0.0 and baskets.y < line.y and line.y + line.height <= 800.0
+
+  helpers.move_step(tab, 2, to: 1)
+  expect recap(tab) == ["Your plan: Blocked at step 1."]
+  tab.click("Real offer")
+  expect recap(tab) == [] and helpers.total(tab) == "Blocked at step 1."
+}
+
+test "an empty plan has no summary beside the baskets" {
+  tab = open_tab("/")
+  tab.click("Plan")
+  expect recap(tab) == []
+  helpers.plan_step(tab, "Mali", "10 pineapples", "1 lime")
+  expect recap(tab) == ["Your plan: {helpers.total(tab)}"]
+  tab.click("Clear the plan")
+  expect recap(tab) == []
+}

@@ -18,6 +18,7 @@ pub view PlanPanel(
   people: List<Person>,
   steps: List<Step>,
   walk: Walk,
+  total: Summary?,
   changing: Step?,
   on.add,
   on.open: Step,
@@ -40,12 +41,10 @@ pub view PlanPanel(
     <header>
       <h2>"Your plan"</h2>
       <p class="total" aria-live="polite" aria-atomic="true">
-        if summary.sum_up(walk) is some(total) {
-          <Total total={total}/>
-        } else if @rows.first_where(row => row.verdict.is_blocked()) is some(row) {
-          <b class="no">"Blocked at step {row.number}."</b>
-        } else {
+        if steps.is_empty() {
           "Try out a chain of swaps before you're bound to it. Planning is free."
+        } else {
+          <SummaryLine total={total} verdicts={walk.verdicts}/>
         }
       </p>
       <button
@@ -120,6 +119,15 @@ view FirstOffer(first: Row, latest: Entry?, people: List<Person>, on.offer) {
       }
     </p>
   </div>
+}
+
+// What a plan comes to, unless it's empty.
+pub view SummaryLine(total: Summary?, verdicts: List<Verdict>) {
+  if total is some(unblocked) {
+    <Total total={unblocked}/>
+  } else if verdicts.find_where(verdict => verdict.is_blocked()) is some(at) {
+    <b class="no">"Blocked at step {at + 1}."</b>
+  }
 }
 
 view Total(total: Summary) {
