@@ -1,9 +1,10 @@
 // A receipt squares with what's in the boats, however the game has gone.
-import ./boats { Boats, Offer, is_swap }
+import ./boats { Boats, Offer, Trader, is_swap }
 import ./fruit { Fruit }
 import ./game { Game }
 import ./market { Market }
 import ./receipt { Receipt, accepted_on, excess }
+import ./values { Swap }
 import ./visit { Move, Visit, follows }
 
 // What the player has of a fruit after making these trades, starting from ten pineapples.
@@ -73,4 +74,73 @@ pub proof fn amounts_are_real(visit: Visit) {
       }
     }
   }
+}
+
+// Nobody is told that they overpaid more, or less, than the traders have really gained today.
+pub proof fn total_is_the_traders_gain(market: Market, moves: [Move], game: Game, turn: Int) {
+  require game.is_played(market, moves) and 0 <= turn <= moves.size
+
+  spec visit = game.visits[turn]
+  claim if Receipt(visit.sight(), visit.solution()) returns receipt {
+    if receipt.costs is some(costs) { costs.total == wealth(visit.boats) - wealth(market.opening) }
+  }
+
+  gains_add_up(market, moves, game, turn)
+  amounts_are_real(visit)
+}
+
+spec fn wealth(boats: Boats) -> Int { boats.traders.sum(trader => trader.wealth()) }
+
+spec fn gain(trade: Offer, market: Market) -> Int {
+  trader = market.opening.traders.get(trade.to) else return 0
+  excess(trade.swap, trader.values)
+}
+
+spec fn is_accounted_for(visit: Visit) -> Bool {
+  accepted_on(visit.day, visit.log).sum(trade => gain(trade, visit.market))
+    == wealth(visit.boats) - wealth(visit.market.opening)
+}
+
+proof fn gains_add_up(market: Market, moves: [Move], game: Game, turn: Int) {
+  require game.is_played(market, moves) and 0 <= turn <= moves.size
+  claim game.visits[turn].market == market and is_accounted_for(game.visits[turn])
+
+  if turn > 0 {
+    gains_add_up(market, moves, game, turn - 1)
+    one_move_keeps_the_account(game.visits[turn - 1], moves[turn - 1], game.visits[turn])
+  }
+}
+
+proof fn one_move_keeps_the_account(before: Visit, move: Move, after: Visit) {
+  require follows(before, move, after) and is_accounted_for(before)
+  claim is_accounted_for(after)
+
+  (earlier, now) = (accepted_on(before.day, before.log), accepted_on(after.day, after.log))
+  if after.day != before.day {
+    prove now.is_empty()
+  } else if move is :offer(offer)
+      and after.log.size > before.log.size
+      and after.log[before.log.size].is_yes {
+    prove now == earlier + [offer]
+    one_trader_gains(before.boats, offer, after.boats)
+  } else {
+    prove now == earlier and after.boats == before.boats
+  }
+}
+
+proof fn one_trader_gains(before: Boats, offer: Offer, after: Boats) {
+  require is_swap(before, offer, after)
+  claim wealth(after) == wealth(before) + excess(offer.swap, before.traders[offer.to].values)
+
+  stock_is_worth_more(before.traders[offer.to], offer.swap, after.traders[offer.to])
+}
+
+proof fn stock_is_worth_more(was: Trader, swap: Swap, now: Trader) {
+  require now.values == was.values
+  require every fruit: Fruit {
+    now.stock.count(fruit)
+      == was.stock.count(fruit) + swap.give.count(fruit) - swap.get.count(fruit)
+  }
+
+  claim now.wealth() == was.wealth() + excess(swap, was.values)
 }
