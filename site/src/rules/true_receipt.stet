@@ -45,18 +45,14 @@ proof fn one_move_keeps_the_tally(before: Visit, move: Move, after: Visit) {
   } else if move is :offer(offer)
       and after.log.size > before.log.size
       and after.log[before.log.size].is_yes {
-    prove now == earlier + [offer]
+    prove now == earlier + [offer]  // A yes adds one line at the end.
     one_more_trade(earlier, before.boats, offer, after.boats)
-  } else {
-    prove now == earlier and after.boats == before.boats
   }
 }
 
 proof fn one_more_trade(trades: [Offer], before: Boats, offer: Offer, after: Boats) {
   require lead_to(trades, before) and before.allows(offer) and is_swap(before, offer, after)
   claim lead_to(trades + [offer], after)
-
-  prove every at in 0..=trades.size { (trades + [offer])[..at] == trades[..at] }
 }
 
 // The amounts go by the traders' real values, and are only there once those are no secret.
