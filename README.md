@@ -2,7 +2,7 @@
 
 A haggling puzzle at a floating market. You arrive with ten pineapples and a shopping list. Each trader secretly values every fruit, and all that you ever hear is yes or no. A yes is binding.
 
-Choose a boat, pick fruit for both baskets, and make the offer. The chart crosses off the values that the answer rules out, and its Everyone tab shows where a fruit is cheap and where it's prized. Each offer moves the sun. Fill the list by noon for three stars, by sunset for two, or later for one. Switch the baskets to "Plan" to try out a chain of swaps before you offer any.
+Choose a boat, pick fruit for both baskets, and make the offer. The chart crosses off the values that the answer rules out, and its Everyone tab shows where a fruit is cheap and where it's prized. Each offer moves the sun. Fill the list by noon for three stars, by sunset for two, or later for one. Switch the baskets to "Plan" to try out a chain of swaps before you offer any. When the day ends, a receipt shows which trades cost you.
 
 Twelve markets are on the map, and there are 999 in all. `?market=42` is the same puzzle for everyone, so you can send it to a friend. Games are saved in the browser.
 
@@ -28,7 +28,7 @@ While the day lasts, each market has a plan of up to 12 steps. A step is one swa
 
 - **A step** is judged as if every earlier one had been accepted: by what the boats would then hold, and by its trader's chart, narrowed by their earlier steps. It's blocked if it's a sure no or needs fruit that wouldn't be there, and then the later ones aren't judged. Steps after the list would be full aren't needed, and count for nothing.
 - **The whole plan,** unless it's empty or blocked, shows what the list would still lack, or else the stars, counting today's offers and one for each needed step. Its percentage is the steps' exact shares multiplied, rounded once with halves up, and kept from 1 to 99. It's only called sure if every needed step is a sure yes.
-- **While you're planning,** that summary is repeated under the baskets, or the step at which the plan is blocked. An empty plan has no such line.
+- **While you're planning,** a line under the baskets repeats that summary, or says where the plan is blocked, on any size of screen. An empty plan has no such line.
 - **One button offers the first step,** unless that's blocked, and makes one ordinary offer for each press. A yes to exactly the first step takes it off the plan, however it was offered. Any other answer leaves the steps alone.
 - **A plan is saved with its market,** and lasts through a new day. It's put away while the day is over, and "Play it afresh" wipes it. A market off the map that has only a plan is listed under the river, with no stars.
 - **A plan that can't be read** is dropped, and its market warns of that until you next plan or move there. It costs no game and no other plan.
@@ -99,10 +99,19 @@ Plans:
 - If a plan is called sure and fills the list, offering its steps in order wins, with the stars that it showed. No dead end can cut that short. That the button offers them, one after another, is only tested.
 - Whatever is planned, the charts go by the real answers alone.
 
+The receipt:
+
+- It has just today's accepted offers, oldest first. Starting from ten pineapples, each can be paid from what the earlier ones left, and together they give what's in your boat.
+- It has amounts exactly when you've won or given up. Each is what your basket was worth less what the trader's was, by that trader's real values, and none is negative.
+- The total is the sum of the amounts, and is just what the traders have gained today.
+- The costliest trade is the earliest with the largest amount, and there's none exactly when no trade overpaid.
+
+The amounts are proved on the traders' scale, where a pineapple is 6. Writing them as fractions of a pineapple is only tested.
+
 Secrets:
 
 - The values and the route are given out exactly when you've won or given up.
-- The rest of what you're shown of a game is a `Sight`. Take two markets with the same stock and list, and any values and routes. The same moves give the same sight in both, until an answer differs or only one of them declares a dead end. This starts from the stock and the list, which do hint at the values.
+- The receipt's amounts come from those values. The rest of what you're shown of a game is a `Sight`. Take two markets with the same stock and list, and any values and routes. The same moves give the same sight in both, until an answer differs or only one of them declares a dead end. This starts from the stock and the list, which do hint at the values.
 
 Stars and saved games:
 
@@ -121,6 +130,7 @@ No proof covers what a view draws, or whether it passes the rules the right trad
 - No view can build a market, replay moves or read the secrets in either. The views get a game from progress.stet, as its sight, its solution and its stars. The lines that see to this are in package.stet.
 - The page only writes to storage to record a move, to wipe a game or to change a plan. It's proved that a plan is only written under a plan's key, so planning can't touch a game.
 - A plan is judged from a `Sight` and its steps, and nothing else, so it tells no more than the sight does.
+- A receipt is made from a `Sight` and, once it's been given out, the solution. So at a dead end it tells no more than the sight does.
 
 ### Checked at run time
 
@@ -130,7 +140,7 @@ Each time that a market is built, it's checked that you start with ten pineapple
 
 - Each of the 999 numbers does give a market, whose route leaves two pineapples to spare.
 - Saved games keep their meaning. One fingerprint covers the values, stock, list and route of all 999 markets. Another covers the dead-end search in each, but only after overpaying at a stop on the route. The page also opens games that the first release saved, for all twelve markets on the map.
-- The order of a trader's answers, the reason given for an offer that can't be made, the number of offers before noon, and the total overpaid.
+- The order of a trader's answers, the reason given for an offer that can't be made, and the number of offers before noon.
 - The shelves, scales and preview for a step that's being picked, clearing a plan, and telling a damaged plan from a sound one.
 - What the page draws and says, its controls, and its use of the browser's storage, including from two tabs, after a crash and when that's damaged.
 
@@ -164,7 +174,8 @@ If storage is full, a plan says that it couldn't be saved, and lasts until the p
 
 - site/src/rules has the game, with no vars or views. Start with boats.stet, chart.stet and visit.stet. sight.stet is what the views get, and game.stet and secrecy.stet have the proofs about whole games.
 - plan.stet there has a plan's steps, verdict.stet judges each, summary.stet sums them up, and sure_plan.stet proves that a sure one wins. site/src/plans.stet saves them.
+- receipt.stet works out the receipt, and true_receipt.stet proves that it squares with the boats.
 - site/src/progress.stet saves each game as its moves, which are replayed through the rules. So a change to builder.stet or to the search in dead_end.stet can change what saved games mean, and the fingerprints in their tests watch for that. rules/journal.stet reads what was saved, damaged or not.
 - site/src/views has the screens, and site/src/art has the drawings.
 
-The page uses Stet's look, dialogs, tabs and icons, and extra/sortable for a plan's steps. The switch between a real offer and the plan is the look's segmented buttons and not tabs, since both use the same baskets. It leaves out extra/data_table, since its lists are pictures and links in a fixed order, with nothing to sort or search. The one that can grow long, under the river, uses a loop's `row_height`. It leaves out toasts too, since an answer belongs beside its trader and should stay until the next offer.
+The page uses Stet's look, dialogs, tabs and icons, and extra/sortable for a plan's steps. The switch between a real offer and the plan is the look's segmented buttons and not tabs, since both use the same baskets. It leaves out extra/data_table, since its lists are pictures and links in a fixed order, with nothing to sort or search. That goes for the receipt too, which is a numbered list that's drawn whole. The list under the river, which can grow to hundreds, uses a loop's `row_height`. It leaves out toasts too, since an answer belongs beside its trader and should stay until the next offer.
