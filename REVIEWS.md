@@ -1,0 +1,43 @@
+# Reviews
+
+## 2027-01-08, of e4ef133
+
+I found two bugs. Both lose saved work, and both need a save that storage refused and a second tab. I found no wrong answer, chart, plan or receipt.
+
+### What I tried
+
+All of it was on the built site, in Chromium.
+
+- **Random play against a model written apart from the code,** in markets 1 to 13, 500, 996 and 999: 1,085 offers and 95 receipts, with mixed baskets, changed plans, dead ends, new days and wipes. The boats, crosses, scales, percentages, verdicts, stars and receipts all agreed with it.
+- **Edges:** wins in 12, 13, 24 and 25 offers, a plan of 12 steps, dragging a step, odd addresses, and windows from 320 to 1,920 pixels wide.
+- **Doing things twice:** double clicks on the buttons that trade, remove a step, end the day or wipe, and holding Enter on "Offer step 1". None acted twice.
+- **Saved work:** reloads, killing the browser after a yes, a win and a wipe, damaged games and plans, full storage, and two tabs.
+- **Size:** a day of 200 trades opens in 0.4 s, and one of 1,000 in 1.2 s, with 1 s for a move. With 999 saved games, the map opens in 0.1 s.
+
+### Bugs
+
+To fill storage for these, I wrote other keys to the site's localStorage until it refused more. To make room, I removed them.
+
+**1. After one refused save, a tab can stop saving games, even once there's room.**
+
+- Input: open market 1 in tab A and market 2 in tab B. Fill storage. In A, give Arun 4 pineapples for 8 coconuts, and dismiss "Your changes couldn't be saved on this device". Make room. In B, give Wayan 2 pineapples for 3 limes. In A, win by giving Mali 5 coconuts for 10 limes, go to market 3 by the map, and give Dara 5 pineapples for 10 limes. Reload A.
+- Right: market 1 is won and market 3 has its trade, since there was room for them, and README.md says that games are saved and a yes is binding. Without B's move, the win is saved. At the least, A should say that these moves weren't saved either.
+- Seen: A shows the win and the trade with no new warning, and never shows B's move. After the reload, markets 1 and 3 are both at "Day 1 · 0 offers".
+
+**2. A plan that couldn't be saved later replaces one that another tab did save.**
+
+- Input: open market 1 in tabs A and B. Fill storage. In A, plan 1 pineapple for 1 lime with Mali, which says that it couldn't be saved. Make room. In B, plan 4 pineapples for 8 coconuts with Arun, then 5 coconuts for 10 limes with Mali. These last through a reload. In A, switch to "Real offer", and offer Mali 1 pineapple for 3 limes, which she refuses.
+- Right: B's two steps are still saved. Nobody removed them, and README.md says that any answer but a yes to the first step "leaves the steps alone".
+- Seen: both tabs now have just A's one step, also after a reload. B's steps are gone, and neither tab warns of it. Adding a step in A, in place of the offer, loses them too.
+
+### For the owner to decide
+
+README.md names the first five, and I saw each happen.
+
+1. **A receipt at a dead end has no amounts,** though the ticket asks for them. Give Arun 9 pineapples for 1 coconut in market 1. A player who then presses the main button, "Come back tomorrow", never sees what that day cost. "Show the answer" gives it, at no further cost in stars.
+2. **A journal that's cut short loses every game.** With just its last character gone, a won market had no moves. The warning ends at the next move. The text is kept, but the page has no way to bring it back.
+3. **Damage that still reads as a game can take away a win, with no warning.** Changing the 4 to a 3 in the first trade of market 1's loop left "Day 1 · 1 offer" and ten pineapples.
+4. **With storage full, a yes can cost a step of the plan.** Plan market 1's loop, fill storage, offer step 1 and reload. The trade is undone, and Arun's step is gone. Expect this whenever storage is full, since the plan shrinks as the game grows.
+5. **A dead end can go unnoticed,** as after giving Mali 9 pineapples for 1 lime. You've settled this one already.
+6. **"Clear the plan" takes one press,** with no question and no undo, and it's next to "Add a step".
+7. **If two tabs move at the same instant, one move is lost,** even in different markets. It happened in 5 of 5 scripted tries, and in none of 5 that were 200 ms apart. I don't count it as a bug, since a person can't be that quick.
