@@ -68,7 +68,11 @@ Two things must always hold:
 
 ### Proved
 
-These are proved of the code in site/src/rules, for any market and any list of moves, as long as the calls return. That none panics is only tested.
+These are proved of the rules in site/src/rules, for any market and any list of moves. No proof covers these three things, which are only tested:
+
+- That the rules always finish, and never panic.
+- That the page passes them the right trader, baskets and steps, and draws what they answer.
+- That games and plans get to the browser's storage and back. Work can be lost there, when storage is full or two tabs move at the same instant. [REVIEWS.md](REVIEWS.md) has the known cases.
 
 Trading:
 
@@ -85,17 +89,18 @@ Trading:
 The chart:
 
 - Every answer is logged, and stays in the log. A trader's chart goes by all of their answers, and by nobody else's.
-- It crosses off a value exactly when no set of values that has it fits those answers, so the real values are never crossed off. The ranges in the Everyone tab hold just the values that are left.
-- It holds each set of values just once, so that they count equally in its bars and percentages.
+- It crosses off a value exactly when no combination that has it fits those answers, so the real values are never crossed off. The ranges in the Everyone tab hold just the values that are left.
+- It holds each combination of values just once, so that they count equally in its bars and percentages.
 - An offer is "a sure yes" exactly when everything that's left on the chart accepts it, and "a sure no" exactly when nothing does. Otherwise its percentage is from 1 to 99, and less than a point away from the share that accepts.
 - The range under a basket runs from the least that it could be worth to the most.
 - The scales settle on a position exactly when everything that's left on the chart gives it. They waver between level and your side exactly when it allows both of those, and not the trader's side.
 
 Plans:
 
-- A plan has at most 12 steps, each with fruit in both baskets. Adding, changing, removing or moving one leaves the others as they were, and in order. A yes to exactly the first step takes it off, and no other answer changes the plan.
-- Each step is judged by the rules that are written out as `is_verdict` in verdict.stet. They say just when it's a sure yes, a sure no, short of fruit, not judged or not needed. The missing pieces and what your boat would hold are exact, and a percentage is from 1 to 99, and less than a point away.
-- A plan has a summary exactly when it's neither empty nor blocked. That has just what the list would lack, or the stars. It's sure exactly when every needed step is a sure yes. Otherwise it has the share of the traders' combinations that accept them all, with halves rounded up, from 1 to 99. That this equals the steps' shares multiplied is only tested.
+- A plan has at most 12 steps, each with fruit in both baskets. Adding, changing, removing or moving one leaves the others as they were, and in order. A yes to exactly the first step takes it off, and no other answer changes the plan. That the change made is the one you asked for is only tested.
+- Each step is judged as if the earlier ones had been accepted. It's a sure yes, a sure no, short of fruit, not judged or not needed exactly when `is_verdict` in verdict.stet says so. The missing pieces and what your boat would hold are exact. A percentage is from 1 to 99, and less than a point away from the share that accepts.
+- A plan has a summary exactly when it's neither empty nor blocked. The summary gives just what the list would lack, or the stars that it would earn.
+- A plan is called sure exactly when every needed step is a sure yes. Otherwise its percentage is the share of the traders' combinations that accept them all, with halves rounded up, and kept from 1 to 99. That this equals the steps' shares multiplied is only tested.
 - If a plan is called sure and fills the list, offering its steps in order wins, with the stars that it showed. No dead end can cut that short. That the button offers them, one after another, is only tested.
 - Whatever is planned, the charts go by the real answers alone.
 
@@ -103,7 +108,7 @@ The receipt:
 
 - It has just today's accepted offers, oldest first. Starting from ten pineapples, each can be paid from what the earlier ones left, and together they give what's in your boat.
 - It has amounts exactly when you've won or given up. Each is what your basket was worth less what the trader's was, by that trader's real values, and none is negative.
-- The total is the sum of the amounts, and is just what the traders have gained today.
+- The total is the sum of the amounts, and is just what the traders have gained today, by their own values.
 - The costliest trade is the earliest with the largest amount, and there's none exactly when no trade overpaid.
 
 The amounts are proved on the traders' scale, where a pineapple is 6. Writing them as fractions of a pineapple is only tested.
@@ -111,30 +116,36 @@ The amounts are proved on the traders' scale, where a pineapple is 6. Writing th
 Secrets:
 
 - The values and the route are given out exactly when you've won or given up.
-- The receipt's amounts come from those values. The rest of what you're shown of a game is a `Sight`. Take two markets with the same stock and list, and any values and routes. The same moves give the same sight in both, until an answer differs or only one of them declares a dead end. This starts from the stock and the list, which do hint at the values.
+- Until then, playing tells you about the values only through the traders' answers, and through a dead end if one is declared. Two markets with the same stock and list look the same after the same moves, until an answer differs or just one of them declares a dead end. The opening stock and the list do hint at the values.
+
+The code calls what you can see of a game a `Sight`: the list, the boats, the answers so far, the day, and whether it's over.
 
 Stars and saved games:
 
 - A win on the first day earns three stars by noon, two by sunset and one after that. A win on a later day earns one, so nobody who has given up can get more from that game.
+- The map gives a market stars exactly when it's been won. How many it gives is only tested.
 - Recording a move adds it to the end of that market's game. Only a game that's been won can be wiped. Neither touches another market's.
-- Both take a bookmark of the game, and do nothing if it has changed since, as it may have in another tab. That the page takes the bookmark before it asks you a question is only tested.
-- A journal that has any games reads back just as it was written.
+- A move or a wipe names the game that it was meant for, and does nothing if that has changed since, as it may have in another tab. That the page names the game you saw, before it asked you a question, is only tested.
+- The journal, which is all your games as one text, reads back just as it was written, if it has any games.
 - Once a damaged journal has been split into games, each market gets its own if that can be read and no other game has its number, and otherwise gets none. Just the markets that have lost a game are marked as damaged, and the text of each lost game is kept. Splitting the text, finding a damaged game's number, and putting the journal back together are only tested.
 - No market that has a game is marked as damaged. A move or a wipe leaves the other markets' marks, and the kept text, alone.
-- The list off the map has just the markets above a given number that have moves, are marked as damaged or are said to have a plan, each once and lowest first. That the map passes 12, and finds the markets that have plans, is only tested.
+- The list off the map has just the markets that have moves, a damaged game or a plan, each once and lowest first. That it starts after market 12, and finding which markets have plans, are only tested.
 
-No proof covers what a view draws, or whether it passes the rules the right trader and baskets. One is about the page itself: it only wipes a game after you've said yes in a dialog. That assumes that pages behave as Stet's model of them says.
+Two proofs are about the page itself, and assume that pages behave as Stet's model of them says:
+
+- "Play it afresh" only wipes a game after you've said yes in a dialog. That saving a move never wipes one is only tested.
+- The function that saves a plan only writes under a plan's key. That the rest of planning never writes to a game is only tested.
 
 ### Checked by the compiler
 
 - No view can build a market, replay moves or read the secrets in either. The views get a game from progress.stet, as its sight, its solution and its stars. The lines that see to this are in package.stet.
-- The page only writes to storage to record a move, to wipe a game or to change a plan. It's proved that a plan is only written under a plan's key, so planning can't touch a game.
+- The page only writes to storage to record a move, to wipe a game or to change a plan.
 - A plan is judged from a `Sight` and its steps, and nothing else, so it tells no more than the sight does.
 - A receipt is made from a `Sight` and, once it's been given out, the solution. So at a dead end it tells no more than the sight does.
 
 ### Checked at run time
 
-Each time that a market is built, it's checked that you start with ten pineapples and an unfilled list, and that the market has a route of accepted trades that fills it. It's proved that no market gets past this check.
+Each time that a market is built, it's checked that you start with ten pineapples and an unfilled list, and that the market has a route of accepted trades that fills it. It's proved that a market which fails this check can't be played.
 
 ### Only tested
 
