@@ -10,6 +10,14 @@ pub fn cargo(tab: BrowserTab, boat: Int) -> Text {
   tab.name_of(css(".berth:nth-child({boat + 1}) .basket-line"))
 }
 
+pub fn clock(tab: BrowserTab) -> Text { tab.texts(css(".clock h3")).join("") }
+
+// Unlike `visit`, this doesn't load the page again, so the tab keeps what it couldn't save.
+pub fn go_by_the_map(tab: BrowserTab, market: Int) {
+  tab.click(css("header button", showing: "Market"))
+  tab.click(css("nav a[href$='={market}']"))
+}
+
 pub fn pieces_drawn(tab: BrowserTab, boat: Int, fruit: Str) -> Int {
   tab.count(css(".berth:nth-child({boat + 1}) .heap use[href='#shape-{fruit}']"))
 }

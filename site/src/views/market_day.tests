@@ -1,13 +1,11 @@
 // Carrying a plan out.
 import test_tabs { BrowserTab, css, open_tab }
 import ../helpers {
-  cargo, leaves, offer, offer_outside, plan_step, plan_the_loop, says_yes, steps, the_loop, total,
+  cargo, clock, leaves, offer, offer_outside, plan_step, plan_the_loop, says_yes, steps, the_loop, total,
   verdicts,
 }
 
 with test_tabs
-
-fn clock(tab: BrowserTab) -> Text { tab.texts(css(".clock h3")).join("") }
 
 test "the loop costs nothing to plan, and wins in two offers" {
   set_time_limit(120s)
