@@ -1,5 +1,5 @@
 // What becomes of moves and plans that storage has refused, with one tab or two.
-import test_tabs { css, open_tab, role }
+import test_tabs { BrowserTab, css, open_tab, role }
 import ./helpers { cargo, clock, go_by_the_map, offer }
 
 with test_tabs
@@ -21,4 +21,79 @@ test "once there's room, a move saves the earlier ones, and keeps what another t
   go_by_the_map(a, 1)
   expect clock(a) == "Day 1 · 2 offers" and a.name_of(css(".prize .stars")) == "3 of 3 stars"
   expect warnings == []
+}
+
+// The rest plays two tabs against a model, which is written from the rules in README.md.
+type Tab = a | b
+type Deed = move | reload
+data Turn { tab: Tab, market: Market, deed: Deed, is_full: Bool }
+
+// Neither trader would give three coconuts for a pineapple.
+table Market | number: Int | coconut_seller: Str {
+  first      | 1           | "Arun"
+  second     | 2           | "Linh"
+}
+
+// A game is the number of coconuts that each of its offers asked for, which no two turns share.
+data Model { saved: Map<Market, List<Int>> = Map(), unsaved: Map<(Tab, Market), List<Int>> = Map() }
+
+fn Model.shown(self, tab: Tab, market: Market) -> List<Int> {
+  @unsaved.get((tab, market)) else @saved.get(market) else []
+}
+
+fn Model.save(edit self, tab: Tab, market: Market) {
+  @saved[market] = @unsaved.swap_remove((tab, market)) else return
+  for other in Tab.all { _ = @unsaved.swap_remove((other, market)) }
+}
+
+fn Model.play(edit self, turn: Turn, asked: Int) {
+  match turn.deed {
+    :move => {
+      @unsaved[(turn.tab, turn.market)] = @shown(turn.tab, turn.market) + [asked]
+      if turn.is_full { return }
+      for market in Market.all { @save(turn.tab, market) }
+    }
+    :reload => @unsaved.retain((key, _) => key.0 != turn.tab)
+  }
+}
+
+fn play(tab: BrowserTab, turn: Turn, asked: Int) {
+  tab.set_storage_full(turn.is_full)
+  match turn.deed {
+    :move => offer(tab, turn.market.coconut_seller, "1 pineapple", "{asked} coconuts")
+    :reload => tab.reload()
+  }
+}
+
+fn go_to(tab: BrowserTab, market: Market) {
+  if tab.address() != "/?market={market.number}" { go_by_the_map(tab, market.number) }
+}
+
+fn expect_as_modeled(tab: BrowserTab, which: Tab, model: Model) {
+  market = if tab.address() == "/?market=1" { Market.first } else { Market.second }
+  game = model.shown(which, market)
+  expect clock(tab) == "Day 1 · {game.size.with_noun("offer", "offers")}"
+  if game.last() is some(asked) {
+    expect tab.has_text(css("#reply"), "refused 1 pineapple for {asked} coconuts.")
+  }
+}
+
+test "whenever storage is full, and whichever tab plays, just the right work is kept" (
+  turns: [Turn; 8],
+) {
+  set_time_limit(120s)
+  tabs = [open_tab("/?market=1"), open_tab("/?market=1")]
+  var model = Model {}
+  for i, turn in turns {
+    go_to(tabs[Int(turn.tab)], turn.market)
+    play(tabs[Int(turn.tab)], turn, 3 + i)
+    model.play(turn, 3 + i)
+    for which in Tab.all { expect_as_modeled(tabs[Int(which)], which, model) }
+  }
+
+  newcomer = open_tab("/?market=1")
+  for market in Market.all {
+    go_to(newcomer, market)
+    expect_as_modeled(newcomer, :a, Model { saved: model.saved })
+  }
 }
