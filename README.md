@@ -64,6 +64,12 @@ Two things must always hold:
 1. The receipt has exactly today's accepted trades. Applied in order to your ten pineapples, they give what's in your boat.
 2. No amount on it is ever wrong, and the amounts add up to its total.
 
+## When storage is full
+
+You can still play. A tab holds on to the moves that it couldn't save, until it's closed or reloaded. Here, wiping a game counts as a move.
+
+- **Once there's room, a tab's next move saves all of its unsaved moves,** in every market, and keeps what other tabs have saved meanwhile.
+
 ## The rules that it keeps
 
 ### Proved

@@ -1,6 +1,7 @@
 // What becomes of moves and plans that storage has refused, with one tab or two.
+import random
 import test_tabs { BrowserTab, css, open_tab, role }
-import ./helpers { cargo, clock, go_by_the_map, offer }
+import ./helpers { cargo, clock, go_by_the_map, offer, win }
 
 with test_tabs
 
@@ -21,6 +22,42 @@ test "once there's room, a move saves the earlier ones, and keeps what another t
   go_by_the_map(a, 1)
   expect clock(a) == "Day 1 · 2 offers" and a.name_of(css(".prize .stars")) == "3 of 3 stars"
   expect warnings == []
+}
+
+test "a wipe that couldn't be saved is saved by a move elsewhere, with any moves after it" {
+  set_time_limit(120s)
+  (a, b) = (open_tab("/?market=1"), open_tab("/?market=2"))
+  win(a)
+  a.set_storage_full(true)
+  a.click("Play it afresh")
+  a.click("Wipe them")
+  has_traded = each(false, true)
+  if has_traded { offer(a, "Arun", "1 pineapple", "2 coconuts") }
+  a.set_storage_full(false)
+  offer(b, "Wayan", "2 pineapples", "3 limes")
+  go_by_the_map(a, 3)
+  offer(a, "Dara", "5 pineapples", "10 limes")
+
+  expect cargo(b, 0) == "8 pineapples and 3 limes"
+  b.visit("/?market=1")
+  expect cargo(b, 0) == if has_traded { "9 pineapples and 2 coconuts" } else { "10 pineapples" }
+}
+
+test "unsaved moves keep a game that the tab never heard of, and the text of a damaged one" {
+  set_time_limit(120s)
+  tab = open_tab("/?market=1")
+  tab.set_storage_full(true)
+  offer(tab, "Arun", "4 pineapples", "8 coconuts")
+  tab.set_storage_full(false)
+  missed = `{"moves":[[2,["give_up"]],[3,["shrug"]]]}`
+  tab.store(:unsent, "pineapple-journal", missed, is_heard: false)
+  offer(tab, "Mali", "5 coconuts", "10 limes")
+
+  tab.reload()
+  expect tab.is_visible("The list is full!")
+  expect tab.stored(:unsent, "pineapple-journal")?.contains("shrug") == true
+  tab.visit("/?market=2")
+  expect tab.is_visible("The traders tell all")
 }
 
 // The rest plays two tabs against a model, which is written from the rules in README.md.
@@ -78,13 +115,23 @@ fn expect_as_modeled(tab: BrowserTab, which: Tab, model: Model) {
   }
 }
 
-test "whenever storage is full, and whichever tab plays, just the right work is kept" (
-  turns: [Turn; 8],
-) {
+// A page is too slow for hundreds of generated runs, so these are drawn from a few seeds.
+fn draw_turns(seed: u64) -> List<Turn> {
+  var rng = random.new(seed)
+  deeds: List<Deed> = [:move, :move, :move, :move, :reload]
+  List.filled_by(8, _ => Turn {
+    tab: Tab.all[rng.below(2)],
+    market: Market.all[rng.below(2)],
+    deed: deeds[rng.below(deeds.size)],
+    is_full: rng.below(2) == 0,
+  })
+}
+
+test "whenever storage is full, and whichever tab plays, just the right work is kept" {
   set_time_limit(120s)
   tabs = [open_tab("/?market=1"), open_tab("/?market=1")]
   var model = Model {}
-  for i, turn in turns {
+  for i, turn in draw_turns(u64(each(0..20))) {
     go_to(tabs[Int(turn.tab)], turn.market)
     play(tabs[Int(turn.tab)], turn, 3 + i)
     model.play(turn, 3 + i)

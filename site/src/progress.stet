@@ -6,15 +6,33 @@ import ./rules/builder { Number }
 import ./rules/journal { Bookmark, Journal }
 import ./rules/plan { Change, Plan }
 import ./rules/score { Stars }
+import ./rules/unsaved { Unsaved }
 import ./rules/visit { Move, Visit }
+
+const journal_key = "pineapple-journal"
 
 // Earlier releases saved in :local, where a crash can lose a minute of play. Their games come along
 // with the first move that's made here. They may be out of date after that, so they never stand in
 // for damaged ones.
-live earlier = storage.slot("pineapple-journal", Journal(), from_text: Journal.read)
-live saved = storage.slot("pineapple-journal", Journal(), from_text: Journal.read, area: :unsent)
+live earlier = storage.slot(journal_key, Journal(), from_text: Journal.read)
+live saved = storage.slot(journal_key, Journal(), from_text: Journal.read, area: :unsent)
 live has_saved = @saved.found is not none or @saved.is_unreadable
-live journal = if @has_saved { @saved.value } else { @earlier.value }
+
+// From a failed save to the next good one, the slot holds what was refused, and doesn't hear other
+// tabs. This follows what's really in storage meanwhile.
+var last_read = Journal()
+live other_tabs = storage.watch(journal_key, on.outside_change: read_again())
+
+live stored = if @saved.has_failed {
+  @last_read
+} else if @has_saved {
+  @saved.value
+} else {
+  @earlier.value
+}
+
+var unsaved = Unsaved<List<Move>>()
+live journal = @stored.with_unsaved(@unsaved)
 
 // This is read once, so that playing in another tab doesn't move this one.
 var resumed = @journal.last_played
@@ -46,10 +64,11 @@ pub fn played_after(last: Int) -> List<Number> { @journal.played_after(last, pla
 
 // A bookmark is always of the open market, since a question closes when the player leaves.
 pub fn record(seen: Bookmark, move: Move) {
-  bring_earlier_games()
-  plans.read_again()
+  read_again()
   answered = @sight.log.size
-  if not @saved.change(it => it.record(seen, move)) { return }
+  var changed = copy @journal
+  if not changed.record(seen, move) { return }
+  save(changed)
 
   // Any move drops a plan that can't be read, and an answer may take a step off one that can.
   answer = @sight.log.get(answered)
@@ -57,15 +76,35 @@ pub fn record(seen: Bookmark, move: Move) {
 }
 
 pub fn forget(seen: Bookmark) {
-  bring_earlier_games()
-  if @saved.change(it => it.forget(seen)) { plans.wipe(@number) }
+  read_again()
+  var changed = copy @journal
+  if not changed.forget(seen) { return }
+  save(changed)
+  plans.wipe(@number)
 }
 
 pub fn change_plan(change: Change) {
   plans.change(@number, @sight.opening, it => it.apply(change))
 }
 
-fn bring_earlier_games() {
+fn read_again() {
   @saved.read_again()
-  if not @has_saved { @saved.set(@earlier.value) }
+  if @saved.has_failed and read_past_the_slot() is some(newest) { @last_read = newest }
+  @unsaved.give_way(@stored.moves)
+  plans.read_again()
+}
+
+fn read_past_the_slot() -> Journal? {
+  Journal.read(Storage.get(:unsent, journal_key) else return @earlier.value)
+}
+
+// The open market's game has just changed. The journal has all the other unsaved ones too.
+fn save(changed: Journal) {
+  @last_read = @stored
+  @saved.set(changed)
+  if @saved.has_failed {
+    @unsaved.keep(@number, @stored.moves.get(@number), changed.moves.get(@number))
+  } else {
+    @unsaved.mark_all_saved()
+  }
 }

@@ -3,6 +3,7 @@ import json { Json }
 import ./builder { Number }
 import ./saved_game { SavedGame }
 import ./score { Stars }
+import ./unsaved { Unsaved }
 import ./visit { Move, Visit }
 
 pub type Journal {
@@ -109,6 +110,27 @@ fn is_placed(game: SavedGame, games: [SavedGame]) -> Bool {
 
 pub fn Journal.moves_at(self, number: Number) -> List<Move> { @moves.get(number) else [] }
 
+// The journal as a tab shows it, and would save it.
+pub fn Journal.with_unsaved(self, unsaved: Unsaved<List<Move>>) -> Journal {
+  var shown = self
+  for number in unsaved.markets() {
+    if unsaved.shown(number, @moves.get(number)) is some(moves) {
+      shown.put(number, moves)
+    } else {
+      _ = shown.moves.swap_remove(number)
+    }
+  }
+
+  shown
+}
+
+fn Journal.put(edit self, number: Number, take moves: List<Move>) {
+  @moves[number] = moves
+  @last_played = number
+  @damage.markets.retain(other => other != number)
+  @damage.is_unplaced = false
+}
+
 // The markets after this one that have a saved game, damaged or not, or a plan, lowest first.
 pub fn Journal.played_after(self, last: Int, planned: [Number]) -> List<Number> {
   claim every number: Number {
@@ -154,10 +176,7 @@ pub fn Journal.record(edit self, seen: Bookmark, move: Move) -> ignorable Bool {
   claim keeps_other_games(old self, self, seen.number)
 
   if @moves_at(seen.number) != seen.moves { return false }
-  @moves.get_or_insert(seen.number, []).push(move)
-  @last_played = seen.number
-  @damage.markets.retain(number => number != seen.number)
-  @damage.is_unplaced = false
+  @put(seen.number, seen.moves + [move])
   true
 }
 

@@ -1,0 +1,31 @@
+// One tab's games, or its plans, that storage has refused. In a clash, what's saved wins.
+import ./builder { Number }
+
+// `base` is what was saved when the work was done. None stands for no game, or no plan.
+data Work<T> { base: T?, latest: T? }
+
+pub type Unsaved<T> { work: Map<Number, Work<T>> = Map() }
+
+pub fn Unsaved.new() -> Unsaved<T> { Unsaved {} }
+
+pub fn Unsaved.has(self, number: Number) -> Bool { @work.has(number) }
+
+pub fn Unsaved.markets(self) -> List<Number> { @work.keys() }
+
+// What the tab shows at a market, and so what it would save there.
+pub fn Unsaved.shown<T: Equal + Copy>(self, number: Number, saved: read T?) -> T? {
+  if @work.get(number) is some(work) and work.base == saved { work.latest } else { saved }
+}
+
+// The market comes last among `markets`, as the one that was worked on most recently.
+pub fn Unsaved.keep<T: Equal + Copy + Owned>(edit self, number: Number, saved: read T?, latest: read T?) {
+  @work.retain((other, _) => other != number)
+  if latest != saved { @work[number] = Work { base: saved, latest } }
+}
+
+pub fn Unsaved.mark_all_saved(edit self) { @work.clear() }
+
+// Drops the work at each market where another tab has saved something since.
+pub fn Unsaved.give_way<T: Equal + Copy>(edit self, saved: Map<Number, T>) {
+  @work.retain((number, work) => work.base == saved.get(number))
+}
