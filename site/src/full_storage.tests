@@ -60,6 +60,29 @@ test "unsaved moves keep a game that the tab never heard of, and the text of a d
   expect tab.is_visible("The traders tell all")
 }
 
+const unsaved_moves =
+  "Some moves are unsaved, and will be lost when the page closes. Your next move tries again."
+
+test "the page says that moves are unsaved, in any market, until they've been saved" {
+  set_time_limit(120s)
+  tab = open_tab("/?market=1")
+  tab.set_storage_full(true)
+  offer(tab, "Arun", "4 pineapples", "8 coconuts")
+  if tab.is_visible("Dismiss") { tab.click("Dismiss") }
+  offer(tab, "Mali", "5 coconuts", "10 limes")
+  expect tab.is_visible("The list is full!") and tab.texts(role(:alert)) == [unsaved_moves]
+  go_by_the_map(tab, 2)
+  expect tab.texts(role(:alert)) == [unsaved_moves]
+
+  tab.set_storage_full(false)
+  offer(tab, "Wayan", "2 pineapples", "3 limes")
+  expect tab.texts(role(:alert)) == []
+  tab.reload()
+  expect cargo(tab, 0) == "8 pineapples and 3 limes"
+  go_by_the_map(tab, 1)
+  expect tab.is_visible("The list is full!")
+}
+
 // The rest plays two tabs against a model, which is written from the rules in README.md.
 type Tab = a | b
 type Deed = move | reload
