@@ -123,6 +123,8 @@ fn play(tab: BrowserTab, turn: Turn, asked: Int) {
     :move => offer(tab, turn.market.coconut_seller, "1 pineapple", "{asked} coconuts")
     :reload => tab.reload()
   }
+
+  if tab.is_visible("Dismiss") { tab.click("Dismiss") }
 }
 
 fn go_to(tab: BrowserTab, market: Market) {
@@ -136,6 +138,10 @@ fn expect_as_modeled(tab: BrowserTab, which: Tab, model: Model) {
   if game.last() is some(asked) {
     expect tab.has_text(css("#reply"), "refused 1 pineapple for {asked} coconuts.")
   }
+
+  var warnings = List<Text>()
+  if model.unsaved.any((key, _) => key.0 == which) { warnings.push(unsaved_moves) }
+  expect tab.texts(role(:alert)) == warnings
 }
 
 // A page is too slow for hundreds of generated runs, so these are drawn from a few seeds.
