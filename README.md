@@ -69,6 +69,7 @@ Two things must always hold:
 You can still play. A tab holds on to the moves that it couldn't save, until it's closed or reloaded. Here, wiping a game counts as a move.
 
 - **Once there's room, a tab's next move saves all of its unsaved moves,** in every market, and keeps what other tabs have saved meanwhile.
+- **For as long as any move is unsaved, the page says so,** whichever market is open. The warning stays at the top of the window, and can't be dismissed.
 
 ## The rules that it keeps
 

@@ -4,6 +4,7 @@ import ./art/fruit_art { FruitShapes }
 import ./plans
 import ./progress
 import ./views/market_day { MarketDay }
+import ./views/unsaved_work { UnsavedWork }
 
 const config = site.Config { base: "./" }
 
@@ -18,6 +19,7 @@ view Page() {
   // This takes the focus when the market that had it is left.
   <main class="light" tabindex="-1">
     <FruitShapes/>
+    <UnsavedWork/>
     if progress.has_unplaced_damage {
       <div class="alert warning" role="alert">
         "Your saved games couldn't be read, so your stars and charts may be missing."

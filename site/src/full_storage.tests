@@ -83,6 +83,22 @@ test "the page says that moves are unsaved, in any market, until they've been sa
   expect tab.is_visible("The list is full!")
 }
 
+test "on a small phone, the warning is in sight from the baskets, and hides nothing that has the focus" {
+  set_time_limit(120s)
+  tab = open_tab("/?market=1")
+  tab.resize(320, 568)
+  tab.set_storage_full(true)
+  offer(tab, "Arun", "4 pineapples", "8 coconuts")
+  warning = tab.bounding_box(role(:alert))
+  expect tab.bounding_box(css("h1")).y < 0.0 and warning.y == 0.0
+  expect not tab.overflows_horizontally(css("html"))
+
+  while not tab.is_focused("How to play") {
+    tab.press("shift+tab")
+    expect not tab.bounding_box(css(":focus")).overlaps(tab.bounding_box(role(:alert)))
+  }
+}
+
 // The rest plays two tabs against a model, which is written from the rules in README.md.
 type Tab = a | b
 type Deed = move | reload

@@ -15,7 +15,7 @@ const journal_key = "pineapple-journal"
 // with the first move that's made here. They may be out of date after that, so they never stand in
 // for damaged ones.
 live earlier = storage.slot(journal_key, Journal(), from_text: Journal.read)
-live saved = storage.slot(journal_key, Journal(), from_text: Journal.read, area: :unsent)
+live saved = storage.slot(journal_key, Journal(), from_text: Journal.read, area: :unsent, shows_notice: false)
 live has_saved = @saved.found is not none or @saved.is_unreadable
 
 // From a failed save to the next good one, the slot holds what was refused, and doesn't hear other
@@ -47,6 +47,7 @@ pub live sight = @open_visit.sight()
 pub live solution = @open_visit.solution()
 pub live bookmark = @journal.bookmark(@number)
 pub live is_damaged_here = @journal.damage.markets.has(@number)
+pub live has_unsaved_moves = not @unsaved.markets().is_empty()
 
 live saved_plan = plans.at(@number, @sight.opening)
 pub live plan = @saved_plan else Plan()
