@@ -1,8 +1,8 @@
 // Carrying a plan out.
 import test_tabs { BrowserTab, css, open_tab }
 import ../helpers {
-  cargo, clock, leaves, offer, offer_outside, plan_step, plan_the_loop, says_yes, steps, the_loop, total,
-  verdicts,
+  cargo, clock, fill_baskets, leaves, offer, offer_outside, plan_step, plan_the_loop, says_yes,
+  steps, the_loop, total, verdicts,
 }
 
 with test_tabs
@@ -132,4 +132,35 @@ test "if two tabs offer the first step at once, one offer is made and one step g
 
   tab.click("Offer step 1 to Arun")
   expect clock(tab) == "Day 1 · 1 offer" and steps(tab).size == 2
+}
+
+const save_first = "Save or cancel your change to step 1 first."
+
+test "the first step can't be offered until its change is saved or canceled" {
+  set_time_limit(120s)
+  tab = open_tab("/")
+  plan_step(tab, "Arun", "1 pineapple", "1 coconut")
+  tab.click("Change step 1")
+  fill_baskets(tab, "Arun", "3 pineapples", "6 coconuts")
+  tab.click("Offer step 1 to Arun")
+  expect clock(tab) == "Day 1 · 0 offers" and tab.texts(css(".tray output")) == ["3", "6", "0"]
+  expect tab.is_visible(save_first)
+
+  (button, held) =
+    each(("Save the step", "7 pineapples and 6 coconuts"), ("Cancel", "9 pineapples and 1 coconut"))
+
+  tab.click(button)
+  expect not tab.is_visible(save_first)
+  tab.click("Offer step 1 to Arun")
+  expect cargo(tab, 0) == held and steps(tab) == []
+}
+
+test "changing a later step doesn't stop the first from being offered" {
+  set_time_limit(120s)
+  tab = open_tab("/")
+  plan_the_loop(tab)
+  tab.click("Change step 2")
+  tab.click("Offer step 1 to Arun")
+  expect cargo(tab, 0) == "6 pineapples and 8 coconuts"
+  expect steps(tab) == ["1. Mali: 5 coconuts for 10 limes"]
 }
