@@ -1,8 +1,8 @@
 // Carrying a plan out.
 import test_tabs { BrowserTab, css, open_tab }
 import ../helpers {
-  cargo, clock, fill_baskets, leaves, offer, offer_outside, plan_step, plan_the_loop, says_yes,
-  steps, the_loop, total, verdicts,
+  cargo, clock, fill_baskets, leaves, move_step, offer, offer_outside, plan_step, plan_the_loop,
+  says_yes, steps, the_loop, total, verdicts,
 }
 
 with test_tabs
@@ -163,4 +163,53 @@ test "changing a later step doesn't stop the first from being offered" {
   tab.click("Offer step 1 to Arun")
   expect cargo(tab, 0) == "6 pineapples and 8 coconuts"
   expect steps(tab) == ["1. Mali: 5 coconuts for 10 limes"]
+}
+
+type Shuffle = nothing | first_to_last | last_to_first | remove_first | offer_first
+
+test "whichever step is open, and wherever it ends up, a press offers the first unless that's it" {
+  set_time_limit(120s)
+  tab = open_tab("/")
+  var planned: List<(Text, Text)> = [
+    ("Arun", "1 coconut"), ("Mali", "1 lime"), ("Arun", "2 coconuts"),
+  ]
+  for (trader, wanted) in planned { plan_step(tab, trader, "1 pineapple", wanted) }
+  place = each(1..=3)
+  opened = copy planned[place - 1]
+  tab.click("Change step {place}")
+  tab.click("Give more pineapples")
+
+  match each(Shuffle.all) {
+    :nothing => {}
+    :first_to_last => {
+      move_step(tab, 1, to: 3)
+      planned = planned[1..] + planned[..1]
+    }
+    :last_to_first => {
+      move_step(tab, 3, to: 1)
+      planned = planned[2..] + planned[..2]
+    }
+    :remove_first => {
+      tab.click("Remove step 1")
+      _ = planned.remove(0)
+    }
+    :offer_first => press_offer(tab, edit planned, opened)
+  }
+
+  press_offer(tab, edit planned, opened)
+}
+
+// Each of these steps gets a yes.
+fn press_offer(tab: BrowserTab, edit planned: List<(Text, Text)>, opened: (Text, Text)) {
+  (trader, wanted) = copy planned[0]
+  before = (clock(tab), tab.texts(css(".tray output")))
+  tab.press_in("Offer step 1 to {trader}", "enter")
+  if planned[0] == opened {
+    expect (clock(tab), tab.texts(css(".tray output"))) == before and tab.is_visible(save_first)
+  } else {
+    expect tab.has_text(css("#reply"), "{trader} took 1 pineapple for {wanted}.")
+    _ = planned.remove(0)
+  }
+
+  expect steps(tab).size == planned.size
 }
