@@ -29,7 +29,7 @@ While the day lasts, each market has a plan of up to 12 steps. A step is one swa
 - **A step** is judged as if every earlier one had been accepted: by what the boats would then hold, and by its trader's chart, narrowed by their earlier steps. It's blocked if it's a sure no or needs fruit that wouldn't be there, and then the later ones aren't judged. Steps after the list would be full aren't needed, and count for nothing.
 - **The whole plan,** unless it's empty or blocked, shows what the list would still lack, or else the stars, counting today's offers and one for each needed step. Its percentage is the steps' exact shares multiplied, rounded once with halves up, and kept from 1 to 99. It's only called sure if every needed step is a sure yes.
 - **While you're planning,** a line under the baskets repeats that summary, or says where the plan is blocked, on any size of screen. An empty plan has no such line.
-- **One button offers the first step,** unless that's blocked, and makes one ordinary offer for each press. A yes to exactly the first step takes it off the plan, however it was offered. Any other answer leaves the steps alone.
+- **One button offers the first step,** unless that's blocked, and makes one ordinary offer for each press. While that step is being changed, it makes none, leaves the baskets alone, and says to save or cancel first. A yes to exactly the first step takes it off the plan, however it was offered. Any other answer leaves the steps alone.
 - **A plan is saved with its market,** and lasts through a new day. It's put away while the day is over, and "Play it afresh" wipes it. A market off the map that has only a plan is listed under the river, with no stars.
 - **A plan that can't be read** is dropped, and its market warns of that until you next plan or move there. It costs no game and no other plan.
 
@@ -41,10 +41,11 @@ The ticket left these open:
 - **Planning isn't playing.** It doesn't change which market the page opens at, or end the warning about a damaged game.
 - **A market whose plan can't be read stays listed** under the river until its warning ends, as one with a damaged game does.
 
-Two things must always hold:
+Three things must always hold:
 
 1. A plan that's called sure, and fills the list, really does win when its steps are offered in order, with the stars that it showed.
 2. Planning is free, and tells no secrets. It never moves fruit or the sun, or changes a real chart. All that it shows comes from the boats, the list and the answers so far.
+3. No press offers a swap that you're in the middle of changing.
 
 ## The receipt
 

@@ -70,6 +70,7 @@ pub view PlanPanel(
     if @rows.first() is some(first) {
       <FirstOffer
         first={first}
+        is_open={first.step == changing}
         latest={sight.offers_today().last()}
         people={people}
         on.offer={on.offer(first.step)}
@@ -97,20 +98,25 @@ pub view PlanPanel(
 }
 
 // The answer is repeated here, since the boats may be out of sight.
-view FirstOffer(first: Row, latest: Entry?, people: List<Person>, on.offer) {
-  live can_offer = first.verdict.can_go_ahead()
+view FirstOffer(first: Row, is_open: Bool, latest: Entry?, people: List<Person>, on.offer) {
+  live can_offer = first.verdict.can_go_ahead() and not is_open
 
   <div class="first-offer">
     // After a yes this button offers the next step, so a double click mustn't press it again.
     <button
       class="primary"
       aria-disabled={not @can_offer}
+      aria-describedby={if is_open { "save-first" }}
       on.click={if @can_offer and event.click_count < 2 { on.offer() }}
     >
       "Offer step 1 to {first.person.title}"
     </button>
     <p>
-      "This is a real offer, and a yes is binding."
+      if is_open {
+        <b id="save-first">"Save or cancel your change to step 1 first."</b>
+      } else {
+        "This is a real offer, and a yes is binding."
+      }
       if latest is some(entry) {
         " Last time, "
         <b class={if entry.is_yes { "yes" } else { "no" }}>
