@@ -1,7 +1,9 @@
 // What becomes of moves and plans that storage has refused, with one tab or two.
 import random
 import test_tabs { BrowserTab, css, open_tab, role }
-import ./helpers { cargo, clock, go_by_the_map, offer, win }
+import ./helpers {
+  cargo, clock, go_by_the_map, offer, offer_outside, plan_step, plan_the_loop, steps, the_loop, win,
+}
 
 with test_tabs
 
@@ -96,6 +98,55 @@ test "on a small phone, the warning is in sight from the baskets, and hides noth
   while not tab.is_focused("How to play") {
     tab.press("shift+tab")
     expect not tab.bounding_box(css(":focus")).overlaps(tab.bounding_box(role(:alert)))
+  }
+}
+
+fn moves_dropped(place: Str) -> Text {
+  "Your unsaved moves in {place} were dropped, as another tab has saved its own."
+}
+
+fn plan_dropped(place: Str) -> Text {
+  "Your unsaved plan in {place} was dropped, as another tab has saved its own."
+}
+
+test "a saved plan wins over an unsaved one, and the tab says so until its next move there" {
+  set_time_limit(120s)
+  (a, b) = (open_tab("/?market=1"), open_tab("/?market=1"))
+  a.set_storage_full(true)
+  plan_step(a, "Mali", "1 pineapple", "1 lime")
+  a.set_storage_full(false)
+  plan_the_loop(b)
+  seen = (steps(a), a.texts(role(:alert)))
+
+  offer_outside(a, "Mali", "1 pineapple", "3 limes")
+  for tab in [a, b] {
+    expect steps(tab) == the_loop and clock(tab) == "Day 1 · 1 offer"
+    expect tab.texts(role(:alert)) == []
+    tab.reload()
+    expect steps(tab) == the_loop and clock(tab) == "Day 1 · 1 offer"
+  }
+
+  expect seen.0 == the_loop and seen.1 == [plan_dropped("market 1")]
+}
+
+test "a saved game wins over unsaved moves, and the tab says so until its next move there" {
+  set_time_limit(120s)
+  (a, b) = (open_tab("/?market=1"), open_tab("/?market=1"))
+  a.set_storage_full(true)
+  offer(a, "Arun", "4 pineapples", "8 coconuts")
+  a.set_storage_full(false)
+  offer(b, "Arun", "1 pineapple", "2 coconuts")
+  for tab in [a, b] {
+    expect cargo(tab, 0) == "9 pineapples and 2 coconuts" and clock(tab) == "Day 1 · 1 offer"
+  }
+
+  expect a.texts(role(:alert)) == [moves_dropped("market 1")] and b.texts(role(:alert)) == []
+  offer(a, "Arun", "1 pineapple", "2 coconuts")
+  for tab in [a, b] {
+    expect cargo(tab, 0) == "8 pineapples and 4 coconuts" and clock(tab) == "Day 1 · 2 offers"
+    expect tab.texts(role(:alert)) == []
+    tab.reload()
+    expect cargo(tab, 0) == "8 pineapples and 4 coconuts" and clock(tab) == "Day 1 · 2 offers"
   }
 }
 
