@@ -71,6 +71,18 @@ You can still play. A tab holds on to the moves that it couldn't save, until it'
 
 - **Once there's room, a tab's next move saves all of its unsaved moves,** in every market, and keeps what other tabs have saved meanwhile.
 - **For as long as any move is unsaved, the page says so,** whichever market is open. The warning stays at the top of the window, and can't be dismissed.
+- **In a clash, what's saved wins.** If another tab saves a market's game while this tab has unsaved moves there, this tab shows the saved game, and drops those moves for good, even if they had won. Likewise for that market's plan. The tab says what it dropped until you next move or plan there. Its other unsaved work stays.
+
+The ticket left these open:
+
+- **What was dropped is said in every market,** and names its own. A reload ends that too.
+- **It's a clash even if both tabs did the same thing.**
+- **An unsaved plan is tried again at the next move or change in its own market,** and only warns there. Planning saves no moves.
+
+Two things must always hold:
+
+1. A move that the page shows is either saved, or the page is saying that it isn't.
+2. Work that one tab couldn't save never replaces work that another tab did save.
 
 ## The rules that it keeps
 
@@ -187,7 +199,7 @@ A lost game's text stays in the journal for good, under `damage`. A journal that
 
 Each plan is saved by itself, under "pineapple-plan-" and its market's number, so damage to one can't reach anything else. It's dropped if it isn't a plan, or names a trader or more of a fruit than its market has. Its text isn't kept once the warning ends. Damage that still reads as a plan isn't noticed, and is judged like any other plan.
 
-If storage is full, a plan says that it couldn't be saved, and lasts until the page closes. A plan and its game are two writes, so if only the game's is refused, a reload takes back a yes without bringing back its step.
+If storage is full, a plan says that it couldn't be saved, and lasts until the page closes or another tab saves that market's plan. A plan and its game are two writes, so if only the game's is refused, a reload takes back a yes without bringing back its step.
 
 ## The code
 

@@ -153,6 +153,63 @@ test "a saved game wins over unsaved moves, and the tab says so until its next m
   }
 }
 
+test "a clash that a move is the first to find is told of, and costs no other unsaved work" {
+  set_time_limit(120s)
+  (tab, elsewhere) = (open_tab("/?market=2"), open_tab("/?market=1", browser: "other"))
+  tab.set_storage_full(true)
+  offer(tab, "Wayan", "2 pineapples", "3 limes")
+  go_by_the_map(tab, 1)
+  offer(tab, "Arun", "1 pineapple", "1 coconut")
+  plan_step(tab, "Mali", "1 pineapple", "1 lime")
+  tab.set_storage_full(false)
+
+  plan_the_loop(elsewhere)
+  offer_outside(elsewhere, "Arun", "1 pineapple", "2 coconuts")
+  missed = each("pineapple-journal", "pineapple-plan-1")
+  tab.store(:unsent, missed, elsewhere.stored(:unsent, missed), is_heard: false)
+  offer_outside(tab, "Mali", "1 pineapple", "3 limes")
+  if missed == "pineapple-journal" {
+    expect tab.texts(role(:alert)) == [unsaved_moves, moves_dropped("market 1"), unsaved_plan]
+    expect cargo(tab, 0) == "9 pineapples and 2 coconuts" and clock(tab) == "Day 1 · 1 offer"
+  } else {
+    expect tab.texts(role(:alert)) == [plan_dropped("market 1")] and steps(tab) == the_loop
+    expect cargo(tab, 0) == "9 pineapples and 1 coconut" and clock(tab) == "Day 1 · 2 offers"
+  }
+
+  go_by_the_map(tab, 2)
+  expect cargo(tab, 0) == "8 pineapples and 3 limes"
+}
+
+test "answering a question about a game that's been dropped does nothing, and the tab still says so" {
+  set_time_limit(120s)
+  (a, b) = (open_tab("/?market=1"), open_tab("/?market=1"))
+  a.set_storage_full(true)
+  offer(a, "Arun", "4 pineapples", "8 coconuts")
+  a.set_storage_full(false)
+  a.click("Give up")
+  offer(b, "Arun", "1 pineapple", "2 coconuts")
+  a.click("Show the answer")
+  expect a.is_visible("Make the offer") and a.texts(role(:alert)) == [moves_dropped("market 1")]
+}
+
+test "an unsaved wipe gives way to a game that another tab has begun since" {
+  set_time_limit(120s)
+  (a, b) = (open_tab("/?market=1"), open_tab("/?market=1"))
+  win(a)
+  for tab in [a, b] {
+    tab.set_storage_full(tab == a)
+    tab.click("Play it afresh")
+    tab.click("Wipe them")
+  }
+
+  offer(b, "Arun", "1 pineapple", "2 coconuts")
+  go_by_the_map(a, 2)
+  offer(a, "Wayan", "2 pineapples", "3 limes")
+  b.reload()
+  expect cargo(b, 0) == "9 pineapples and 2 coconuts"
+  expect a.texts(role(:alert)) == [moves_dropped("market 1")]
+}
+
 // The rest plays two tabs against a model, which is written from the rules in README.md.
 type Tab = a | b
 type Deed = move | plan | reload

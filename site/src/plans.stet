@@ -5,6 +5,7 @@ import storage
 import ./rules/boats { Cargo }
 import ./rules/builder { Number, last_number }
 import ./rules/plan { Plan }
+import ./rules/unsaved { Unsaved }
 
 const prefix = "pineapple-plan-"
 
@@ -12,25 +13,36 @@ const prefix = "pineapple-plan-"
 var stored = read_all()
 live other_tabs = storage.watch(prefix, on.outside_change: read_again())
 
-// What storage has refused lasts until the page closes. None stands for a plan that was emptied.
-var unsaved = Map<Number, Text?>()
+// What storage has refused lasts until the page closes, or another tab saves that market's plan.
+var unsaved = Unsaved<Text>()
+pub live dropped = @unsaved.dropped
 
 fn key_of(number: Number) -> Text { "{prefix}{number}" }
 
-fn read_all() -> Map<Text, Text> {
-  var texts = Map<Text, Text>()
+fn number_of(key: Str) -> Number? {
+  number = try Number.of(try key.strip_prefix(prefix)?.to_int())
+  if key == key_of(number) { number } else { none }
+}
+
+fn read_all() -> Map<Number, Text> {
+  var texts = Map<Number, Text>()
   for key in Storage.keys(:unsent) {
-    if key.starts_with(prefix) and Storage.get(:unsent, key) is some(text) { texts[key] = text }
+    if number_of(key) is some(number) and Storage.get(:unsent, key) is some(text) {
+      texts[number] = text
+    }
   }
 
   texts
 }
 
-pub fn read_again() { @stored = read_all() }
-
-fn text_at(number: Number) -> Text? {
-  if @unsaved.get(number) is some(text) { text } else { @stored.get(key_of(number)) }
+pub fn read_again() {
+  @stored = read_all()
+  @unsaved.give_way(@stored)
 }
+
+pub fn forget_drop(number: Number) { @unsaved.forget_drop(number) }
+
+fn text_at(number: Number) -> Text? { @unsaved.shown(number, @stored.get(number)) }
 
 // Returns none if the market's plan can't be read.
 pub fn at(number: Number, opening: Cargo) -> Plan? {
@@ -65,11 +77,9 @@ pub fn wipe(number: Number) {
 fn save(number: Number, text: Text?) {
   claim before Storage.set(_, key, _) { key.starts_with(prefix) }
 
-  key = key_of(number)
-  if text == @stored.get(key) or Storage.set(:unsent, key, text) {
-    _ = @unsaved.swap_remove(number)
-    read_again()
-  } else {
-    @unsaved[number] = text
+  if text != @stored.get(number) and Storage.set(:unsent, key_of(number), text) {
+    @stored = read_all()
   }
+
+  @unsaved.keep(number, @stored.get(number), text)
 }

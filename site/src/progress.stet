@@ -48,11 +48,13 @@ pub live solution = @open_visit.solution()
 pub live bookmark = @journal.bookmark(@number)
 pub live is_damaged_here = @journal.damage.markets.has(@number)
 pub live has_unsaved_moves = not @unsaved.markets().is_empty()
+pub live dropped_games = @unsaved.dropped
 
 live saved_plan = plans.at(@number, @sight.opening)
 pub live plan = @saved_plan else Plan()
 pub live is_plan_damaged = @saved_plan is none
 pub live is_plan_unsaved = plans.is_unsaved(@number)
+pub live dropped_plans = plans.dropped
 
 pub live has_unplaced_damage = @journal.damage.is_unplaced
   or (if @has_saved { @saved.is_unreadable } else { @earlier.is_unreadable })
@@ -65,6 +67,7 @@ pub fn played_after(last: Int) -> List<Number> { @journal.played_after(last, pla
 
 // A bookmark is always of the open market, since a question closes when the player leaves.
 pub fn record(seen: Bookmark, move: Move) {
+  if seen == @bookmark { forget_drops() }
   read_again()
   answered = @sight.log.size
   var changed = copy @journal
@@ -77,6 +80,7 @@ pub fn record(seen: Bookmark, move: Move) {
 }
 
 pub fn forget(seen: Bookmark) {
+  if seen == @bookmark { forget_drops() }
   read_again()
   var changed = copy @journal
   if not changed.forget(seen) { return }
@@ -85,7 +89,14 @@ pub fn forget(seen: Bookmark) {
 }
 
 pub fn change_plan(change: Change) {
+  forget_drops()
   plans.change(@number, @sight.opening, it => it.apply(change))
+}
+
+// This comes before storage is read again, so that a clash which that finds is still told of.
+fn forget_drops() {
+  @unsaved.forget_drop(@number)
+  plans.forget_drop(@number)
 }
 
 fn read_again() {

@@ -4,7 +4,10 @@ import ./builder { Number }
 // `base` is what was saved when the work was done. None stands for no game, or no plan.
 data Work<T> { base: T?, latest: T? }
 
-pub type Unsaved<T> { work: Map<Number, Work<T>> = Map() }
+pub type Unsaved<T> {
+  work: Map<Number, Work<T>> = Map(),
+  pub readonly dropped: List<Number> = [],  // The markets where work has given way.
+}
 
 pub fn Unsaved.new() -> Unsaved<T> { Unsaved {} }
 
@@ -27,5 +30,8 @@ pub fn Unsaved.mark_all_saved(edit self) { @work.clear() }
 
 // Drops the work at each market where another tab has saved something since.
 pub fn Unsaved.give_way<T: Equal + Copy>(edit self, saved: Map<Number, T>) {
+  @dropped += @markets().filter(number => @work[number].base != saved.get(number))
   @work.retain((number, work) => work.base == saved.get(number))
 }
+
+pub fn Unsaved.forget_drop(edit self, number: Number) { @dropped.retain(other => other != number) }

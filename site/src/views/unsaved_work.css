@@ -4,3 +4,5 @@
 
 /* Whatever gets the focus is scrolled clear of it. */
 :global(html):has(.unsaved-work > .alert) { scroll-padding-top: 4rem }
+:global(html):has(.unsaved-work > :nth-child(2)) { scroll-padding-top: 8rem }
+:global(html):has(.unsaved-work > :nth-child(3)) { scroll-padding-top: 12rem }

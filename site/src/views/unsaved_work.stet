@@ -1,5 +1,6 @@
-// What this tab couldn't save. It's said in every market, and can't be dismissed.
+// What this tab couldn't save, and what it has dropped. It's said in every market, and can't be dismissed.
 import ../progress
+import ../rules/builder { Number }
 
 pub view UnsavedWork() {
   <div class="unsaved-work">
@@ -8,5 +9,17 @@ pub view UnsavedWork() {
         "Some moves are unsaved, and will be lost when the page closes. Your next move tries again."
       </div>
     }
+    if not progress.dropped_games.is_empty() {
+      <div class="alert warning" role="alert">
+        "Your unsaved moves in {in_words(progress.dropped_games)} were dropped, as another tab has saved its own."
+      </div>
+    }
+    if not progress.dropped_plans.is_empty() {
+      <div class="alert warning" role="alert">
+        "Your unsaved plan in {in_words(progress.dropped_plans)} was dropped, as another tab has saved its own."
+      </div>
+    }
   </div>
 }
+
+fn in_words(markets: [Number]) -> Text { markets.sorted().map(number => "market {number}").join(" and ") }
