@@ -1,0 +1,51 @@
+import test_tabs { BrowserTab, css, open_blank_tab, wait }
+import ../helpers { offer }
+
+with test_tabs
+
+fn open_on_a_phone(market: Int, width: Int) -> BrowserTab {
+  tab = open_blank_tab()
+  tab.add_touch_screen()
+  tab.resize(width, 800)
+  tab.visit("/?market={market}")
+  tab
+}
+
+// The answer has to have finished popping up.
+fn labels_covered(tab: BrowserTab) -> Int {
+  wait(400ms)
+  answer = tab.bounding_box(css(".bubble"))
+  tab.bounding_boxes(css(".tag")).count(label => label.overlaps(answer))
+}
+
+test "on a phone, the answers in the largest market leave every label clear" {
+  set_time_limit(120s)
+  tab = open_on_a_phone(12, each(320, 360, 390))
+  offer(tab, "Noor", "3 pineapples", "8 mangoes")
+  expect tab.texts(css(".bubble")) == ["Yes, it's a deal."] and tab.count(css(".tag")) == 6
+  expect labels_covered(tab) == 0
+  tab.tap(css(".tag", showing: "Arun"))
+  expect tab.is_visible("Make Arun an offer")
+
+  for (trader, give, get) in [
+    ("Arun", "6 mangoes", "9 coconuts"),
+    ("Bao", "6 coconuts", "11 mangosteens"),
+    ("Wayan", "3 mangosteens", "9 limes"),
+  ] {
+    offer(tab, trader, give, get)
+    expect labels_covered(tab) == 0 and not tab.overflows_horizontally(css("html"))
+  }
+}
+
+test "on a phone, a refusal leaves the label above it clear after a reload" {
+  set_time_limit(120s)
+  tab = open_on_a_phone(3, 390)
+  offer(tab, "Dara", "1 pineapple", "8 limes")
+  tab.reload()
+  expect tab.texts(css(".bubble")) == ["Hmm. No."] and labels_covered(tab) == 0
+
+  // A reload chooses Noor, so the tap would otherwise show nothing.
+  tab.click("Trade with Dara")
+  tab.tap(css(".tag", showing: "Noor"))
+  expect tab.is_visible("Make Noor an offer")
+}
