@@ -185,6 +185,7 @@ The number of offers that fit before noon was chosen by judgment, and hasn't bee
 - The page ends the day when it finds that the list is out of reach. That's the one thing that it tells you during play which doesn't come from the answers.
 - There's no undo. You can come back tomorrow to the opening stock and keep your chart, but that earns one star at most.
 - A market that you've won can be wiped and played afresh.
+- An answer shows by its own trader until the next offer. From 320 pixels wide up, it covers no boat's label.
 - With no market in its address, the page opens at the last one that you played. After a crash that may be an earlier one, though the moves in both are kept.
 
 ## Damaged games

@@ -40,12 +40,6 @@ button[aria-pressed="true"] .tag { background: var(--paper); color: var(--ink); 
 /* The traders face the player. */
 button > :global(svg) { scale: -1 1 }
 
-@media (width < 44rem) {
-  .moorings { display: flex; flex-wrap: wrap; justify-content: center; width: calc(100% - 0.5rem); row-gap: 0.25rem; padding-top: 3.75rem }
-  .berth { width: 33.3%; padding: 0 0.2rem }
-  .tag { font-size: 0.75rem; padding-inline: 0.45rem }
-}
-
 .bubble {
   position: absolute;
   top: -1.4rem;
@@ -75,4 +69,14 @@ button > :global(svg) { scale: -1 1 }
 
 @keyframes pop {
   from { scale: 0.3; opacity: 0 }
+}
+
+@media (width < 44rem) {
+  /* The gap between the rows has room for an answer, even as it pops up. */
+  .moorings { display: flex; flex-wrap: wrap; justify-content: center; width: calc(100% - 0.5rem); row-gap: 2rem; padding-top: 3.75rem }
+  .berth { width: 33.3%; padding: 0 0.2rem }
+  .tag { font-size: 0.75rem; padding-inline: 0.45rem }
+
+  /* A long answer wraps down over its own boat, so that it stays in its berth and on the screen. */
+  .bubble { max-width: calc(100% - 0.5rem); padding-inline: 0.5rem; font-size: 0.8rem; line-height: 1.2; white-space: normal }
 }

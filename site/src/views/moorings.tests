@@ -53,46 +53,38 @@ test "on a phone, a refusal leaves the label above it clear after a reload" {
 // Between them these markets have each length of second row, and every trader. The longest answer,
 // Bao's, is at the left edge in market 48. The boats are in one row from 704 pixels up.
 test "at any width, any trader's answer is on the screen by their boat, and covers no label" {
-  set_time_limit(120s)
-  (market, is_yes) = (each(3, 7, 12, 48), each(false, true))
-  tab = open_on_a_phone(market, 320)
+  set_time_limit(300s)
+  tab = open_on_a_phone(each(3, 7, 12, 48), 320)
   for boat in 2..=tab.count(css(".berth")) {
     berth = ".berth:nth-child({boat})"
     tab.click(css(berth))
-    get_an_answer(tab, is_yes)
-    for width in [320, 390, 703, 704, 1280] {
-      tab.resize(width, 800)
-      expect labels_covered(tab) == 0
-      answer = tab.bounding_box(css("{berth} .bubble"))
-      expect answer.x >= 0.0 and answer.x + answer.width <= F64(width)
-      expect answer.overlaps(tab.bounding_box(css("{berth} > svg")))
-    }
 
-    if is_yes { start_over(tab) }
-  }
-}
-
-// No fruit is worth more than two pineapples, and no boat's stock as little as one.
-fn get_an_answer(tab: BrowserTab, is_yes: Bool) {
-  if tab.is_enabled("Empty the baskets") { tab.click("Empty the baskets") }
-  if is_yes {
+    // No fruit is worth more than two pineapples.
     tab.click("Give 2 pineapples")
     tab.click(css(".get .shelf:last-child .piece:first-child"))
-  } else {
-    tab.click("Give 1 pineapple")
-    for shelf in 1..=tab.count(css(".get .shelf")) {
-      pieces = ".get .shelf:nth-of-type({shelf}) .piece"
-      if not tab.name_of(css("{pieces}:first-child")).contains("pineapple") {
-        tab.click(css("{pieces}:last-child"))
-      }
-    }
-  }
+    tab.click("Make the offer")
+    expect_clear_answer(tab, berth, ".bubble.yes")
 
-  tab.click("Make the offer")
-  expect tab.count(css(".bubble.yes")) == if is_yes { 1 } else { 0 }
+    // So that piece won't buy them back along with the trader's other fruit.
+    for shelf in 1..=tab.count(css(".get .shelf")) {
+      tab.click(css(".get .shelf:nth-of-type({shelf}) .piece:last-child"))
+    }
+
+    tab.click(css(".give .shelf:last-child .piece"))
+    tab.click("Make the offer")
+    expect_clear_answer(tab, berth, ".bubble:not(.yes)")
+
+    tab.click("Start over")
+    tab.click("Come back tomorrow")
+  }
 }
 
-fn start_over(tab: BrowserTab) {
-  if tab.is_visible("Start over") { tab.click("Start over") }
-  tab.click("Come back tomorrow")
+fn expect_clear_answer(tab: BrowserTab, berth: Str, bubble: Str) {
+  for width in [320, 390, 703, 704, 1280] {
+    tab.resize(width, 800)
+    expect labels_covered(tab) == 0
+    answer = tab.bounding_box(css("{berth} {bubble}"))
+    expect answer.x >= 0.0 and answer.x + answer.width <= F64(width)
+    expect answer.overlaps(tab.bounding_box(css("{berth} > svg")))
+  }
 }
