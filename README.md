@@ -92,7 +92,7 @@ These are proved of the rules in site/src/rules, for any market and any list of 
 
 - That the rules always finish, and never panic.
 - That the page passes them the right trader, baskets and steps, and draws what they answer.
-- That games and plans get to the browser's storage and back. Work can be lost there, when storage is full or two tabs move at the same instant. [REVIEWS.md](REVIEWS.md) has the known cases.
+- That games and plans get to the browser's storage and back. Work can be lost there [when storage is full](#when-storage-is-full), or, with no warning, if two tabs move at the same instant.
 
 Trading:
 
@@ -151,6 +151,15 @@ Stars and saved games:
 - No market that has a game is marked as damaged. A move or a wipe leaves the other markets' marks, and the kept text, alone.
 - The list off the map has just the markets that have moves, a damaged game or a plan, each once and lowest first. That it starts after market 12, and finding which markets have plans, are only tested.
 
+Work that couldn't be saved, whether it's a game or a plan:
+
+- It's shown for as long as what's saved in its market is what it grew from. Once anything else is saved there, the tab shows that, and has only that to save.
+- Wherever a tab shows something other than what's saved, that market is marked as unsaved.
+- A clash drops just its own market's work, and marks just that market as dropped.
+- The journal that a tab shows has its unsaved games, and every other market's saved game as it stands.
+
+That the page reads storage before it saves, clears the marks at the right times, and warns of them is only tested.
+
 Two proofs are about the page itself, and assume that pages behave as Stet's model of them says:
 
 - "Play it afresh" only wipes a game after you've said yes in a dialog. That saving a move never wipes one is only tested.
@@ -173,7 +182,8 @@ Each time that a market is built, it's checked that you start with ten pineapple
 - Saved games keep their meaning. One fingerprint covers the values, stock, list and route of all 999 markets. Another covers the dead-end search in each, but only after overpaying at a stop on the route. The page also opens games that the first release saved, for all twelve markets on the map.
 - The order of a trader's answers, the reason given for an offer that can't be made, and the number of offers before noon.
 - The shelves, scales and preview for a step that's being picked, clearing a plan, and telling a damaged plan from a sound one.
-- What the page draws and says, its controls, and its use of the browser's storage, including from two tabs, after a crash and when that's damaged.
+- What the page draws and says, its controls, and its use of the browser's storage, including from two tabs, after a crash and when that's damaged or full. Two tabs are played against a model, with storage full at random.
+- That a step isn't offered while it's being changed, and that no answer covers a label.
 
 The number of offers that fit before noon was chosen by judgment, and hasn't been tried on players.
 
@@ -207,7 +217,7 @@ If storage is full, a plan says that it couldn't be saved, and lasts until the p
 - site/src/rules has the game, with no vars or views. Start with boats.stet, chart.stet and visit.stet. sight.stet is what the views get, and game.stet and secrecy.stet have the proofs about whole games.
 - plan.stet there has a plan's steps, verdict.stet judges each, summary.stet sums them up, and sure_plan.stet proves that a sure one wins. site/src/plans.stet saves them.
 - receipt.stet works out the receipt, and true_receipt.stet proves that it squares with the boats.
-- site/src/progress.stet saves each game as its moves, which are replayed through the rules. So a change to builder.stet or to the search in dead_end.stet can change what saved games mean, and the fingerprints in their tests watch for that. rules/journal.stet reads what was saved, damaged or not.
+- site/src/progress.stet saves each game as its moves, which are replayed through the rules. So a change to builder.stet or to the search in dead_end.stet can change what saved games mean, and the fingerprints in their tests watch for that. rules/journal.stet reads what was saved, damaged or not, and rules/unsaved.stet holds the games and plans that storage refused.
 - site/src/views has the screens, and site/src/art has the drawings.
 
-The page uses Stet's look, dialogs, tabs and icons, and extra/sortable for a plan's steps. The switch between a real offer and the plan is the look's segmented buttons and not tabs, since both use the same baskets. It leaves out extra/data_table, since its lists are pictures and links in a fixed order, with nothing to sort or search. That goes for the receipt too, which is a numbered list that's drawn whole. The list under the river, which can grow to hundreds, uses a loop's `row_height`. It leaves out toasts too, since an answer belongs beside its trader and should stay until the next offer.
+The page uses Stet's look, dialogs, tabs and icons, and extra/sortable for a plan's steps. The switch between a real offer and the plan is the look's segmented buttons and not tabs, since both use the same baskets. It leaves out extra/data_table, since its lists are pictures and links in a fixed order, with nothing to sort or search. That goes for the receipt too, which is a numbered list that's drawn whole. The list under the river, which can grow to hundreds, uses a loop's `row_height`. It leaves out toasts too, since an answer belongs beside its trader and should stay until the next offer. The warnings about unsaved work aren't toasts either, since they have to stay for as long as they're true.

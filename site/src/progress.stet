@@ -15,7 +15,10 @@ const journal_key = "pineapple-journal"
 // with the first move that's made here. They may be out of date after that, so they never stand in
 // for damaged ones.
 live earlier = storage.slot(journal_key, Journal(), from_text: Journal.read)
-live saved = storage.slot(journal_key, Journal(), from_text: Journal.read, area: :unsent, shows_notice: false)
+
+live saved =
+  storage.slot(journal_key, Journal(), from_text: Journal.read, area: :unsent, shows_notice: false)
+
 live has_saved = @saved.found is not none or @saved.is_unreadable
 
 // From a failed save to the next good one, the slot holds what was refused, and doesn't hear other

@@ -112,8 +112,26 @@ pub fn Journal.moves_at(self, number: Number) -> List<Move> { @moves.get(number)
 
 // The journal as a tab shows it, and would save it.
 pub fn Journal.with_unsaved(self, unsaved: Unsaved<List<Move>>) -> Journal {
+  claim every number: Number {
+    result.moves.get(number) == unsaved.shown(number, @moves.get(number))
+  }
+
+  // Whatever another tab has saved in the other markets is kept, as is the text of any damage.
+  claim every number: Number {
+    unsaved.has(number)
+      or (result.moves.get(number) == @moves.get(number)
+        and result.damage.markets.has(number) == @damage.markets.has(number))
+  }
+
+  claim result.damage.texts == @damage.texts
+
   var shown = self
-  for number in unsaved.markets() {
+  markets = unsaved.markets()
+  for at, number in markets {
+    invariant every done in markets[..at] {
+      shown.moves.get(done) == unsaved.shown(done, @moves.get(done))
+    }
+
     if unsaved.shown(number, @moves.get(number)) is some(moves) {
       shown.put(number, moves)
     } else {

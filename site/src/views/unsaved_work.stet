@@ -1,4 +1,5 @@
-// What this tab couldn't save, and what it has dropped. It's said in every market, and can't be dismissed.
+// What this tab couldn't save, and what it has dropped. It's said in every market, and can't be
+// dismissed.
 import ../progress
 import ../rules/builder { Number }
 
@@ -22,4 +23,6 @@ pub view UnsavedWork() {
   </div>
 }
 
-fn in_words(markets: [Number]) -> Text { markets.sorted().map(number => "market {number}").join(" and ") }
+fn in_words(markets: [Number]) -> Text {
+  markets.sorted().map(number => "market {number}").join(" and ")
+}
