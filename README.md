@@ -212,6 +212,13 @@ Each plan is saved by itself, under "pineapple-plan-" and its market's number, s
 
 If storage is full, a plan says that it couldn't be saved, and lasts until the page closes or another tab saves that market's plan. A plan and its game are two writes, so if only the game's is refused, a reload takes back a yes without bringing back its step.
 
+## Limits
+
+- "Clear the plan" doesn't ask first.
+- The plain address resumes your last market without naming it, so it isn't a link to share.
+- In a dark high-contrast theme, the ranges under the scales are hard to read, and the chart's legend loses its colors.
+- With text at 150%, the screen that ends market 12 scrolls sideways at 390 pixels wide.
+
 ## The code
 
 - site/src/rules has the game, with no vars or views. Start with boats.stet, chart.stet and visit.stet. sight.stet is what the views get, and game.stet and secrecy.stet have the proofs about whole games.
