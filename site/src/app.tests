@@ -1,5 +1,5 @@
 import test_tabs { css, open_tab }
-import ./helpers { cargo, fill_baskets, offer, pieces_drawn }
+import ./helpers { cargo, delta_route, fill_baskets, offer, offer_each, pieces_drawn }
 
 with test_tabs
 
@@ -123,12 +123,9 @@ test "the largest market can be played to its end on a small phone" {
   set_time_limit(120s)
   tab = open_tab("/?market=12")
   tab.resize(360, 640)
-  offer(tab, "Noor", "3 pineapples", "8 mangoes")
-  offer(tab, "Arun", "6 mangoes", "9 coconuts")
-  offer(tab, "Bao", "6 coconuts", "11 mangosteens")
-  offer(tab, "Wayan", "3 mangosteens", "9 limes")
+  offer_each(tab, delta_route[..4])
   expect not tab.overflows_horizontally(css("html"))
-  offer(tab, "Linh", "5 limes", "10 pineapples")
+  offer_each(tab, delta_route[4..])
   expect tab.is_visible("The list is full!")
   expect not tab.overflows_horizontally(css("html"))
     and not tab.overflows_horizontally(css(".answer-key"))

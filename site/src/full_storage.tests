@@ -2,7 +2,8 @@
 import random
 import test_tabs { BrowserTab, css, open_tab, role }
 import ./helpers {
-  cargo, clock, go_by_the_map, offer, offer_outside, plan_step, plan_the_loop, steps, the_loop, win,
+  cargo, clock, go_by_the_map, offer, offer_outside, plan_step, plan_the_loop, play_afresh, steps,
+  the_loop, win,
 }
 
 with test_tabs
@@ -31,8 +32,7 @@ test "a wipe that couldn't be saved is saved by a move elsewhere, with any moves
   (a, b) = (open_tab("/?market=1"), open_tab("/?market=2"))
   win(a)
   a.set_storage_full(true)
-  a.click("Play it afresh")
-  a.click("Wipe them")
+  play_afresh(a)
   has_traded = each(false, true)
   if has_traded { offer(a, "Arun", "1 pineapple", "2 coconuts") }
   a.set_storage_full(false)
@@ -198,8 +198,7 @@ test "an unsaved wipe gives way to a game that another tab has begun since" {
   win(a)
   for tab in [a, b] {
     tab.set_storage_full(tab == a)
-    tab.click("Play it afresh")
-    tab.click("Wipe them")
+    play_afresh(tab)
   }
 
   offer(b, "Arun", "1 pineapple", "2 coconuts")

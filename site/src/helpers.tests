@@ -39,9 +39,42 @@ pub fn win(tab: BrowserTab) {
   offer(tab, "Mali", "5 coconuts", "10 limes")
 }
 
+// Market 12's route, as each trader, what they're given and what they give back.
+pub const delta_route: List<(Text, Text, Text)> = [
+  ("Noor", "3 pineapples", "8 mangoes"),
+  ("Arun", "6 mangoes", "9 coconuts"),
+  ("Bao", "6 coconuts", "11 mangosteens"),
+  ("Wayan", "3 mangosteens", "9 limes"),
+  ("Linh", "5 limes", "10 pineapples"),
+]
+
+pub fn offer_each(tab: BrowserTab, offers: [(Text, Text, Text)]) {
+  for (trader, give, get) in offers { offer(tab, trader, give, get) }
+}
+
+pub fn give_up(tab: BrowserTab) {
+  tab.click("Give up")
+  tab.click("Show the answer")
+}
+
+pub fn start_over(tab: BrowserTab) {
+  tab.click("Start over")
+  tab.click("Come back tomorrow")
+}
+
+pub fn play_afresh(tab: BrowserTab) {
+  tab.click("Play it afresh")
+  tab.click("Wipe them")
+}
+
+// These are games as the first release saved them, so don't edit them to suit the code. Each market
+// on the map is won by its route: 1 after eleven refusals, 2 after giving up, and 12 after a dead
+// end.
+pub const saved_games: [u8] = embed "saved_games.json"
+
 pub fn verdicts(tab: BrowserTab) -> List<Text> { tab.texts(css(".planned .verdict")) }
 
-pub fn total(tab: BrowserTab) -> Text { tab.texts(css(".plan .total")).join("") }
+pub fn plan_summary(tab: BrowserTab) -> Text { tab.texts(css(".plan .total")).join("") }
 
 pub fn says_yes(percent: Int) -> Text { "{percent}% of the chart says yes." }
 

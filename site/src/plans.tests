@@ -1,6 +1,7 @@
 import test_tabs { TabStorageArea, css, open_tab, role }
 import ./helpers {
-  cargo, leaves, offer, plan_step, plan_the_loop, says_yes, steps, the_loop, total, verdicts, win,
+  cargo, clock, give_up, leaves, offer, plan_step, plan_summary, plan_the_loop, play_afresh,
+  says_yes, steps, the_loop, verdicts, win,
 }
 
 with test_tabs
@@ -24,7 +25,7 @@ test "a saved plan shows in its own market, and no other" {
   if each(false, true) { tab.reload() }
   expect steps(tab) == the_loop and verdicts(tab) == [says_yes(25), says_yes(25)]
   expect leaves(tab, 2) == "6 pineapples, 3 coconuts and 10 limes"
-  expect total(tab) == "6% of the combinations accept every step. It fills the list."
+  expect plan_summary(tab) == "6% of the combinations accept every step. It fills the list."
   tab.visit("/?market=2")
   expect steps(tab) == [] and tab.count(role(:alert)) == 0
 }
@@ -109,10 +110,7 @@ test "the warning lasts until the player next plans or moves in that market" {
   match each("plan", "offer", "give up") {
     "plan" => plan_step(tab, "Arun", "1 pineapple", "3 coconuts")
     "offer" => offer(tab, "Arun", "1 pineapple", "3 coconuts")
-    else => {
-      tab.click("Give up")
-      tab.click("Show the answer")
-    }
+    else => give_up(tab)
   }
 
   expect tab.count(css(".alert")) == 0
@@ -139,8 +137,7 @@ test "playing afresh wipes that market's plan, and no other" {
   tab.click("Play it afresh")
   tab.press("escape")
   expect tab.stored(:unsent, "pineapple-plan-1") is not none
-  tab.click("Play it afresh")
-  tab.click("Wipe them")
+  play_afresh(tab)
   expect tab.is_visible("Your plan") and steps(tab) == [] and tab.is_visible("Make the offer")
   tab.visit("/?market=2")
   expect steps(tab).size == 1
@@ -151,8 +148,7 @@ test "a question that's left open can't wipe a plan that another tab has made si
   (first, second) = (open_tab("/"), open_tab("/"))
   win(first)
   first.click("Play it afresh")
-  second.click("Play it afresh")
-  second.click("Wipe them")
+  play_afresh(second)
   plan_the_loop(second)
   first.click("Wipe them")
   expect steps(second) == the_loop
@@ -174,6 +170,6 @@ test "a game that was saved before plans opens with an empty one" {
   area = each(TabStorageArea.local, TabStorageArea.unsent)
   tab.store(area, "pineapple-journal", `{"moves":[[1,["give_up","next_day"]]],"last_played":1}`)
   tab.reload()
-  expect tab.texts(css(".clock h3")) == ["Day 2 · 0 offers"] and tab.count(role(:alert)) == 0
+  expect clock(tab) == "Day 2 · 0 offers" and tab.count(role(:alert)) == 0
   expect tab.is_visible("Your plan") and steps(tab) == []
 }

@@ -1,5 +1,5 @@
 import test_tabs { BrowserTab, TabStorageArea, css, open_tab, role }
-import ./helpers { cargo, fill_baskets, offer, win }
+import ./helpers { cargo, clock, fill_baskets, give_up, offer, play_afresh, saved_games, win }
 
 with test_tabs
 
@@ -8,7 +8,7 @@ test "a reload doesn't undo a trade or lose the chart" {
   offer(tab, "Arun", "1 pineapple", "1 coconut")
   tab.reload()
   expect cargo(tab, 0) == "9 pineapples and 1 coconut"
-  expect tab.texts(css(".clock h3")) == ["Day 1 · 1 offer"]
+  expect clock(tab) == "Day 1 · 1 offer"
   tab.click("Trade with Arun")
   expect tab.name_of(css(".chart-row.coconut")) == "coconut: 1–6"
 }
@@ -37,10 +37,7 @@ fn carry_out(tab: BrowserTab, deed: Deed) {
     :give_up => tab.click("Show the answer")
     :come_back => tab.click("Come back tomorrow")
     :win => win(tab)
-    :wipe => {
-      tab.click("Play it afresh")
-      tab.click("Wipe them")
-    }
+    :wipe => play_afresh(tab)
   }
 }
 
@@ -104,8 +101,7 @@ test "playing afresh asks first, and then wipes the chart" {
   tab.click("Play it afresh")
   tab.press("escape")
   expect tab.is_visible("The list is full!")
-  tab.click("Play it afresh")
-  tab.click("Wipe them")
+  play_afresh(tab)
   expect cargo(tab, 0) == "10 pineapples" and tab.count(css(".cross")) == 0
 }
 
@@ -113,8 +109,7 @@ test "a question that's left open can't wipe a game that another tab has begun s
   (first, second) = (open_tab("/"), open_tab("/"))
   win(first)
   first.click("Play it afresh")
-  second.click("Play it afresh")
-  second.click("Wipe them")
+  play_afresh(second)
   offer(second, "Arun", "1 pineapple", "1 coconut")
   first.click("Wipe them")
   expect cargo(second, 0) == "9 pineapples and 1 coconut"
@@ -126,8 +121,7 @@ test "a question that's left open can't wipe a better win that another tab has h
   first.click("Come back tomorrow")
   win(first)
   first.click("Play it afresh")
-  second.click("Play it afresh")
-  second.click("Wipe them")
+  play_afresh(second)
   win(second)
   first.click("Wipe them")
   expect second.count(css(".prize .lit")) == 3
@@ -139,8 +133,7 @@ test "a question that's left open can't end a day that another tab has begun sin
   offer(first, "Arun", "4 pineapples", "8 coconuts")
   first.click(ask)
   offer(second, "Mali", "5 coconuts", "10 limes")
-  second.click("Play it afresh")
-  second.click("Wipe them")
+  play_afresh(second)
   offer(second, "Arun", "1 pineapple", "2 coconuts")
   first.click(agree)
   expect cargo(second, 0) == "9 pineapples and 2 coconuts"
@@ -158,17 +151,12 @@ test "a tab that has missed a move catches up, and doesn't trade on what it was 
   expect cargo(tab, 0) == "7 pineapples and 6 coconuts"
 }
 
-// These are games as the first release saved them, so don't edit them to suit the code. Each market
-// on the map is won by its route: 1 after eleven refusals, 2 after giving up, and 12 after a dead
-// end.
-const saved_games: [u8] = embed "saved_games.json"
-
 test "games that the first release saved still mean the same" {
   set_time_limit(120s)
   tab = open_tab("/")
   tab.store(:local, "pineapple-journal", saved_games.utf8_lossy())
   tab.reload()
-  expect tab.texts(css(".clock h3")) == ["Day 2 · 5 offers"]
+  expect clock(tab) == "Day 2 · 5 offers"
 
   // One of the three offers to Noor came after the dead end, so she never heard it.
   tab.click("Trade with Noor")
@@ -186,8 +174,7 @@ test "the first release's games are kept when play goes on, and one that's wiped
   tab = open_tab("/?market=1")
   tab.store(:local, "pineapple-journal", saved_games.utf8_lossy())
   tab.reload()
-  tab.click("Play it afresh")
-  tab.click("Wipe them")
+  play_afresh(tab)
   offer(tab, "Arun", "1 pineapple", "2 coconuts")
   if each(false, true) { crash(tab) } else { tab.reload() }
   expect cargo(tab, 0) == "9 pineapples and 2 coconuts"
@@ -240,8 +227,7 @@ fn open_with_market_2_damaged() -> BrowserTab {
   tab = open_tab("/")
   win(tab)
   tab.visit("/?market=2")
-  tab.click("Give up")
-  tab.click("Show the answer")
+  give_up(tab)
   sound = tab.stored(:unsent, "pineapple-journal") else panic("nothing was saved")
   tab.store(:unsent, "pineapple-journal", sound.replace("give_up", "shrug"))
   tab.reload()
@@ -254,7 +240,7 @@ test "a damaged game costs just its own market" {
   tab.visit("/?market=1")
   expect tab.count(css(".prize .lit")) == 3 and tab.count(role(:alert)) == 0
   tab.visit("/?market=2")
-  expect tab.texts(css(".clock h3")) == ["Day 1 · 0 offers"]
+  expect clock(tab) == "Day 1 · 0 offers"
   expect tab.texts(role(:alert)) == [market_warning]
 }
 
@@ -283,12 +269,11 @@ test "damage doesn't bring back a game that was wiped" {
   (sound, damaged) = each(("give_up", "shrug"), ("]", ""))
   tab = open_tab("/?market=1")
   tab.store(:local, "pineapple-journal", saved_games.utf8_lossy())
-  tab.click("Play it afresh")
-  tab.click("Wipe them")
+  play_afresh(tab)
   wiped = tab.stored(:unsent, "pineapple-journal") else panic("nothing was saved")
   tab.store(:unsent, "pineapple-journal", wiped.replace(sound, damaged))
   tab.reload()
-  expect tab.texts(css(".clock h3")) == ["Day 1 · 0 offers"]
+  expect clock(tab) == "Day 1 · 0 offers"
 }
 
 test "however the journal is damaged, that's said, and playing on doesn't destroy it" {

@@ -1,7 +1,7 @@
 import test_tabs { BrowserTab, css, open_tab }
-import ../helpers { offer }
+import ../helpers { clock, offer }
 
-fn clock(tab: BrowserTab) -> Text {
+fn stars_and_deadline(tab: BrowserTab) -> Text {
   "{tab.name_of(css(".clock .stars"))}. {tab.texts(css(".clock p")).join("")}"
 }
 
@@ -14,16 +14,16 @@ test "each offer moves the day on, and the stars shown are those that can still 
     with test_tabs {
   set_time_limit(120s)
   tab = open_tab("/")
-  expect clock(tab) == "3 of 3 stars. Finish by noon, 12 offers from now."
+  expect stars_and_deadline(tab) == "3 of 3 stars. Finish by noon, 12 offers from now."
   haggle(tab, "1 pineapple", 2, 12)
-  expect clock(tab) == "3 of 3 stars. Finish by noon, 1 offer from now."
+  expect stars_and_deadline(tab) == "3 of 3 stars. Finish by noon, 1 offer from now."
   haggle(tab, "1 pineapple", 13, 13)
-  expect clock(tab) == "2 of 3 stars. Finish by sunset, 12 offers from now."
+  expect stars_and_deadline(tab) == "2 of 3 stars. Finish by sunset, 12 offers from now."
   haggle(tab, "2 pineapples", 3, 13)
   expect tab.count(css(".moon")) == 0
   haggle(tab, "3 pineapples", 13, 13)
-  expect clock(tab) == "1 of 3 stars. The traders stay all night, so take your time."
+  expect stars_and_deadline(tab) == "1 of 3 stars. The traders stay all night, so take your time."
   haggle(tab, "3 pineapples", 12, 12)
   expect tab.count(css(".night .moon")) == 1
-  expect tab.texts(css(".clock h3")) == ["Day 1 · 25 offers"]
+  expect clock(tab) == "Day 1 · 25 offers"
 }

@@ -1,5 +1,5 @@
 import test_tabs { BrowserTab, css, open_tab }
-import ../helpers { cargo, fill_baskets, offer, win }
+import ../helpers { cargo, clock, fill_baskets, give_up, offer, start_over, win }
 
 with test_tabs
 
@@ -38,7 +38,7 @@ test "a ruinous offer ends the day, and tomorrow keeps the chart but earns one s
   tab.click("Come back tomorrow")
   expect cargo(tab, 0) == "10 pineapples" and cargo(tab, 2) == "11 coconuts and 2 limes"
   expect tab.name_of(css(".chart-row.coconut")) == "coconut: 3–12"
-  expect tab.texts(css(".clock h3")) == ["Day 2 · 0 offers"]
+  expect clock(tab) == "Day 2 · 0 offers"
   win(tab)
   expect tab.texts(css(".summary"))
     == ["It took you 2 offers, and you overpaid by 1 2/3 pineapples in all."]
@@ -51,8 +51,7 @@ test "giving up asks first, and then shows the route" {
   tab.click("Keep trading")
   expect tab.count(css(".route")) == 0
 
-  tab.click("Give up")
-  tab.click("Show the answer")
+  give_up(tab)
   expect tab.texts(css(".route b")) == ["1. Arun", "2. Mali"]
   expect tab.name_of(css(".route li:first-child .basket-line:first-child")) == "4 pineapples"
   expect tab.name_of(css(".route li:last-child .basket-line:last-child")) == "10 limes"
@@ -67,8 +66,7 @@ test "starting over needs a trade to take back, and empties the baskets" {
   tab.press("escape")
   expect cargo(tab, 0) == "9 pineapples and 1 coconut"
 
-  tab.click("Start over")
-  tab.click("Come back tomorrow")
+  start_over(tab)
   expect cargo(tab, 0) == "10 pineapples" and tab.count(css(".picked")) == 0
 }
 

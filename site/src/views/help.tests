@@ -1,5 +1,5 @@
 import test_tabs { BrowserTab, css, open_tab }
-import ../helpers { cargo, offer }
+import ../helpers { cargo, clock, offer, start_over }
 
 with test_tabs
 
@@ -25,9 +25,8 @@ test "a player who is stuck unnoticed gets the same help, and can start over" {
   expect tab.is_visible("Make Mali an offer") and cargo(tab, 0) == "1 pineapple and 1 lime"
   expect read_help(tab) == before
 
-  tab.click("Start over")
-  tab.click("Come back tomorrow")
-  expect cargo(tab, 0) == "10 pineapples" and tab.texts(css(".clock h3")) == ["Day 2 · 0 offers"]
+  start_over(tab)
+  expect cargo(tab, 0) == "10 pineapples" and clock(tab) == "Day 2 · 0 offers"
 }
 
 test "the help explains plans" {

@@ -1,8 +1,8 @@
 // Carrying a plan out.
 import test_tabs { BrowserTab, css, open_tab }
 import ../helpers {
-  cargo, clock, fill_baskets, leaves, move_step, offer, offer_outside, plan_step, plan_the_loop,
-  says_yes, steps, the_loop, total, verdicts,
+  cargo, clock, fill_baskets, leaves, move_step, offer, offer_outside, plan_step, plan_summary,
+  plan_the_loop, says_yes, start_over, steps, verdicts,
 }
 
 with test_tabs
@@ -15,7 +15,7 @@ test "the loop costs nothing to plan, and wins in two offers" {
   expect verdicts(tab) == [says_yes(25), says_yes(25)]
   expect leaves(tab, 1) == "6 pineapples and 8 coconuts"
   expect leaves(tab, 2) == "6 pineapples, 3 coconuts and 10 limes"
-  expect total(tab) == "6% of the combinations accept every step. It fills the list."
+  expect plan_summary(tab) == "6% of the combinations accept every step. It fills the list."
   expect tab.name_of(css(".total .stars")) == "3 of 3 stars"
   expect clock(tab) == "Day 1 · 0 offers" and cargo(tab, 0) == "10 pineapples"
   for trader in ["Arun", "Mali"] {
@@ -26,7 +26,7 @@ test "the loop costs nothing to plan, and wins in two offers" {
   tab.click("Offer step 1 to Arun")
   expect steps(tab) == ["1. Mali: 5 coconuts for 10 limes"]
   expect tab.texts(css(".first-offer b")) == ["Arun said yes."]
-  expect total(tab) == "25% of the combinations accept every step. It fills the list."
+  expect plan_summary(tab) == "25% of the combinations accept every step. It fills the list."
   tab.click("Offer step 1 to Mali")
   expect clock(tab) == "Day 1 · 2 offers" and tab.name_of(css(".prize .stars")) == "3 of 3 stars"
   expect tab.count(css(".plan")) == 0
@@ -37,7 +37,7 @@ test "a refused step stays, as a sure no, to be sweetened" {
   tab = open_tab("/")
   plan_step(tab, "Arun", "3 pineapples", "8 coconuts")
   plan_step(tab, "Mali", "5 coconuts", "10 limes")
-  expect verdicts(tab) == [says_yes(17), says_yes(25)] and total(tab).starts_with("4% ")
+  expect verdicts(tab) == [says_yes(17), says_yes(25)] and plan_summary(tab).starts_with("4% ")
 
   tab.click("Offer step 1 to Arun")
   expect clock(tab) == "Day 1 · 1 offer" and tab.texts(css(".first-offer b")) == ["Arun said no."]
@@ -47,7 +47,7 @@ test "a refused step stays, as a sure no, to be sweetened" {
   tab.click("Change step 1")
   tab.click("Give more pineapples")
   tab.click("Save the step")
-  expect verdicts(tab) == [says_yes(10), says_yes(25)] and total(tab).starts_with("3% ")
+  expect verdicts(tab) == [says_yes(10), says_yes(25)] and plan_summary(tab).starts_with("3% ")
 }
 
 fn open_with_a_sure_plan() -> BrowserTab {
@@ -56,7 +56,7 @@ fn open_with_a_sure_plan() -> BrowserTab {
   offer(tab, "Mali", "1 coconut", "2 limes")
   plan_step(tab, "Arun", "3 pineapples", "6 coconuts")
   plan_step(tab, "Mali", "4 coconuts", "8 limes")
-  expect total(tab) == "The plan is sure. It fills the list."
+  expect plan_summary(tab) == "The plan is sure. It fills the list."
   expect tab.name_of(css(".total .stars")) == "3 of 3 stars"
   tab
 }
@@ -72,10 +72,9 @@ test "a sure plan wins with the stars that it showed" {
 test "a plan outlasts starting over, and is judged by the new day's boats" {
   set_time_limit(120s)
   tab = open_with_a_sure_plan()
-  tab.click("Start over")
-  tab.click("Come back tomorrow")
+  start_over(tab)
   expect clock(tab) == "Day 2 · 0 offers"
-  expect total(tab) == "The plan is sure. The list would still lack 1 coconut and 2 limes."
+  expect plan_summary(tab) == "The plan is sure. The list would still lack 1 coconut and 2 limes."
 }
 
 test "a plan doesn't tell of a dead end, and is put away once it leads to one" {
@@ -83,7 +82,7 @@ test "a plan doesn't tell of a dead end, and is put away once it leads to one" {
   tab = open_tab("/")
   plan_step(tab, "Mali", "10 pineapples", "1 lime")
   expect verdicts(tab) == ["A sure yes."] and tab.is_visible("Give up")
-  expect total(tab)
+  expect plan_summary(tab)
     == "The plan is sure. The list would still lack 4 pineapples, 3 coconuts and 9 limes."
 
   plan_step(tab, "Arun", "1 lime", "1 coconut")
@@ -116,8 +115,7 @@ test "a double click offers one step, and a later move doesn't take off another"
   tab = open_with_three_equal_steps()
   tab.double_click("Offer step 1 to Arun")
   expect clock(tab) == "Day 1 · 1 offer" and steps(tab).size == 2
-  tab.click("Start over")
-  tab.click("Come back tomorrow")
+  start_over(tab)
   expect steps(tab).size == 2
 }
 

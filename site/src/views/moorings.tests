@@ -1,5 +1,5 @@
 import test_tabs { BrowserTab, css, open_blank_tab, wait }
-import ../helpers { offer }
+import ../helpers { delta_route, offer, offer_each, start_over }
 
 with test_tabs
 
@@ -21,17 +21,13 @@ fn labels_covered(tab: BrowserTab) -> Int {
 test "on a phone, the answers in the largest market leave every label clear" {
   set_time_limit(120s)
   tab = open_on_a_phone(12, each(320, 360, 390))
-  offer(tab, "Noor", "3 pineapples", "8 mangoes")
+  offer_each(tab, delta_route[..1])
   expect tab.texts(css(".bubble")) == ["Yes, it's a deal."] and tab.count(css(".tag")) == 6
   expect labels_covered(tab) == 0
   tab.tap(css(".tag", showing: "Arun"))
   expect tab.is_visible("Make Arun an offer")
 
-  for (trader, give, get) in [
-    ("Arun", "6 mangoes", "9 coconuts"),
-    ("Bao", "6 coconuts", "11 mangosteens"),
-    ("Wayan", "3 mangosteens", "9 limes"),
-  ] {
+  for (trader, give, get) in delta_route[1..4] {
     offer(tab, trader, give, get)
     expect labels_covered(tab) == 0 and not tab.overflows_horizontally(css("html"))
   }
@@ -74,8 +70,7 @@ test "at any width, any trader's answer is on the screen by their boat, and cove
     tab.click("Make the offer")
     expect_clear_answer(tab, berth, ".bubble:not(.yes)")
 
-    tab.click("Start over")
-    tab.click("Come back tomorrow")
+    start_over(tab)
   }
 }
 

@@ -1,5 +1,5 @@
 import test_tabs { BrowserTab, css, open_tab }
-import ../helpers { cargo, offer, plan_step, says_yes, steps, total, verdicts }
+import ../helpers { cargo, offer, plan_step, plan_summary, play_afresh, says_yes, steps, verdicts }
 
 with test_tabs
 
@@ -21,8 +21,7 @@ test "games off the map are listed by number, with their stars, until they're wi
   expect cargo(tab, 0) == "7 pineapples and 9 limes" and tab.count(css("dialog")) == 0
 
   tab.visit("/?market=13")
-  tab.click("Play it afresh")
-  tab.click("Wipe them")
+  play_afresh(tab)
   tab.click("Market 13: Open water")
   expect tab.texts(css(".off-the-map a")) == ["Market 42"]
 }
@@ -76,7 +75,7 @@ test "a market that has only a plan is listed until that's cleared, and each kee
   plan_step(tab, "Noor", "3 pineapples", "2 mangoes")
   plan_step(tab, "Bao", "2 pineapples", "3 mangosteens")
   expect verdicts(tab) == ["A sure yes.", says_yes(50), says_yes(50), says_yes(75), says_yes(33)]
-  expect total(tab).starts_with("6% ")
+  expect plan_summary(tab).starts_with("6% ")
 
   tab.visit("/?market=42")
   plan_step(tab, "Bao", "3 pineapples", "9 limes")

@@ -1,5 +1,5 @@
 import test_tabs { BrowserTab, css, open_tab }
-import ../helpers
+import ../helpers { delta_route, move_step, offer_each, plan_step, plan_summary, plan_the_loop }
 
 with test_tabs
 
@@ -21,8 +21,7 @@ test "whatever the window's shape, no control that Tab reaches is under the foot
   set_time_limit(120s)
   (width, height) = each((720, 600), (844, 390), (1280, 500))
   tab = open_tab("/?market=12")
-  helpers.offer(tab, "Noor", "3 pineapples", "8 mangoes")
-  helpers.offer(tab, "Arun", "6 mangoes", "9 coconuts")
+  offer_each(tab, delta_route[..2])
   tab.resize(width, height)
   tab.focus("How to play")
   tab.focus("Trade with Bao")
@@ -35,7 +34,7 @@ test "whatever the window's shape, no control that Tab reaches is under the foot
 test "nor is one while a step is being changed" {
   set_time_limit(120s)
   tab = open_tab("/")
-  helpers.plan_the_loop(tab)
+  plan_the_loop(tab)
   tab.click("Remove step 1")
   tab.resize(720, 440)
   tab.press_in("Change step 1", "enter")
@@ -51,11 +50,11 @@ test "while planning on a phone, the plan's summary is beside the baskets" {
   set_time_limit(120s)
   tab = open_tab("/")
   tab.resize(390, 800)
-  helpers.plan_step(tab, "Arun", "4 pineapples", "8 coconuts")
+  plan_step(tab, "Arun", "4 pineapples", "8 coconuts")
   expect recap(tab)
     == ["Your plan: 25% of the combinations accept every step. The list would still lack 10 limes."]
 
-  helpers.plan_step(tab, "Mali", "5 coconuts", "10 limes")
+  plan_step(tab, "Mali", "5 coconuts", "10 limes")
   expect recap(tab) == ["Your plan: 6% of the combinations accept every step. It fills the list."]
   expect tab.name_of(css(".recap .stars")) == "3 of 3 stars"
   expect not tab.overflows_horizontally(css("html"))
@@ -64,18 +63,18 @@ test "while planning on a phone, the plan's summary is beside the baskets" {
   (baskets, line) = (tab.bounding_box(css(".trays")), tab.bounding_box(css(".recap")))
   expect baskets.y >= 0.0 and baskets.y < line.y and line.y + line.height <= 800.0
 
-  helpers.move_step(tab, 2, to: 1)
+  move_step(tab, 2, to: 1)
   expect recap(tab) == ["Your plan: Blocked at step 1."]
   tab.click("Real offer")
-  expect recap(tab) == [] and helpers.total(tab) == "Blocked at step 1."
+  expect recap(tab) == [] and plan_summary(tab) == "Blocked at step 1."
 }
 
 test "an empty plan has no summary beside the baskets" {
   tab = open_tab("/")
   tab.click("Plan")
   expect recap(tab) == []
-  helpers.plan_step(tab, "Mali", "10 pineapples", "1 lime")
-  expect recap(tab) == ["Your plan: {helpers.total(tab)}"]
+  plan_step(tab, "Mali", "10 pineapples", "1 lime")
+  expect recap(tab) == ["Your plan: {plan_summary(tab)}"]
   tab.click("Clear the plan")
   expect recap(tab) == []
 }

@@ -1,7 +1,7 @@
 import test_tabs { BrowserTab, css, open_blank_tab, open_tab, wait }
 import ../helpers {
-  cargo, fill_baskets, leaves, move_step, offer_outside, plan_step, plan_the_loop, says_yes, steps,
-  the_loop, total, verdicts,
+  cargo, fill_baskets, leaves, move_step, offer_outside, plan_step, plan_summary, plan_the_loop,
+  says_yes, steps, the_loop, verdicts,
 }
 
 with test_tabs
@@ -53,12 +53,13 @@ test "a trader's steps narrow each other, in whichever order" {
   plan_step(tab, "Arun", "3 pineapples", "6 coconuts")
   plan_step(tab, "Arun", "1 pineapple", "3 coconuts")
   whole = "17% of the combinations accept every step. The list would still lack 10 limes."
-  expect verdicts(tab) == [says_yes(25), "A sure yes.", says_yes(67)] and total(tab) == whole
+  expect verdicts(tab) == [says_yes(25), "A sure yes.", says_yes(67)] and plan_summary(tab) == whole
   expect leaves(tab, 3) == "5 pineapples and 11 coconuts"
 
   move_step(tab, 3, to: 1)
   expect steps(tab)[0] == "1. Arun: 1 pineapple for 3 coconuts" and tab.is_focused("Move step 1")
-  expect verdicts(tab) == [says_yes(17), "A sure yes.", "A sure yes."] and total(tab) == whole
+  expect verdicts(tab) == [says_yes(17), "A sure yes.", "A sure yes."]
+    and plan_summary(tab) == whole
 }
 
 const unjudged = "Not judged, as an earlier step is blocked."
@@ -69,13 +70,13 @@ test "a step that lacks fruit is blocked, and is kept as it was written" {
   plan_the_loop(tab)
   move_step(tab, 2, to: 1)
   expect verdicts(tab) == ["Blocked: your boat lacks 5 coconuts.", unjudged]
-  expect total(tab) == "Blocked at step 1." and tab.is_disabled("Offer step 1 to Mali")
+  expect plan_summary(tab) == "Blocked at step 1." and tab.is_disabled("Offer step 1 to Mali")
   tab.press_in("Offer step 1 to Mali", "enter")
   expect tab.stored(:unsent, "pineapple-journal") is none
 
   move_step(tab, 1, to: 2)
   expect verdicts(tab) == [says_yes(25), says_yes(25)]
-  expect total(tab) == "6% of the combinations accept every step. It fills the list."
+  expect plan_summary(tab) == "6% of the combinations accept every step. It fills the list."
 
   offer_outside(tab, "Arun", "2 pineapples", "4 coconuts")
   expect steps(tab) == the_loop
@@ -152,12 +153,12 @@ test "a step that isn't needed counts for nothing, and today's offers count towa
   for _ in 0..9 { ask_for_one_lime_less(tab) }
   expect tab.texts(css("#reply")) == ["Offer 10: Mali refused 1 pineapple for 4 limes."]
   expect verdicts(tab) == [says_yes(25), says_yes(19), "Not needed, as the list would be full."]
-  expect total(tab) == "5% of the combinations accept every step. It fills the list."
+  expect plan_summary(tab) == "5% of the combinations accept every step. It fills the list."
   expect tab.name_of(css(".total .stars")) == "3 of 3 stars"
 
   ask_for_one_lime_less(tab)
   expect verdicts(tab)[..2] == [says_yes(25), says_yes(13)]
-  expect total(tab) == "3% of the combinations accept every step. It fills the list."
+  expect plan_summary(tab) == "3% of the combinations accept every step. It fills the list."
   expect tab.name_of(css(".total .stars")) == "2 of 3 stars"
 }
 

@@ -1,5 +1,8 @@
 import test_tabs { BrowserTab, css, open_tab }
-import ../helpers { cargo, fill_baskets, offer, plan_the_loop, win }
+import ../helpers {
+  cargo, delta_route, fill_baskets, give_up, offer, offer_each, plan_the_loop, saved_games,
+  start_over, win,
+}
 
 with test_tabs
 
@@ -15,11 +18,6 @@ fn read_receipt(tab: BrowserTab) -> List<Text> {
   })
 
   lines + tab.texts(css(".receipt p"))
-}
-
-fn give_up(tab: BrowserTab) {
-  tab.click("Give up")
-  tab.click("Show the answer")
 }
 
 const for_the_loop: List<Text> = [
@@ -92,8 +90,7 @@ test "with no trades, the receipt says so" {
 test "starting over shows no receipt, and the next day's leaves out the day before" {
   tab = open_tab("/")
   offer(tab, "Mali", "1 pineapple", "1 lime")
-  tab.click("Start over")
-  tab.click("Come back tomorrow")
+  start_over(tab)
   expect tab.count(css(".receipt")) == 0 and cargo(tab, 0) == "10 pineapples"
   win(tab)
   expect tab.name_of(css(".prize .stars")) == "1 of 3 stars" and read_receipt(tab) == for_the_loop
@@ -132,11 +129,7 @@ test "the largest market's receipt fits a phone" {
   set_time_limit(120s)
   tab = open_tab("/?market=12")
   tab.resize(390, 800)
-  offer(tab, "Noor", "3 pineapples", "8 mangoes")
-  offer(tab, "Arun", "6 mangoes", "9 coconuts")
-  offer(tab, "Bao", "6 coconuts", "11 mangosteens")
-  offer(tab, "Wayan", "3 mangosteens", "9 limes")
-  offer(tab, "Linh", "5 limes", "10 pineapples")
+  offer_each(tab, delta_route)
   expect read_receipt(tab) == for_market_12
   expect not tab.overflows_horizontally(css("html"))
     and not tab.overflows_horizontally(css(".receipt"))
@@ -146,10 +139,7 @@ test "so does a trade of all five fruits" {
   set_time_limit(120s)
   tab = open_tab("/?market=12")
   tab.resize(320, 568)
-  offer(tab, "Noor", "3 pineapples", "8 mangoes")
-  offer(tab, "Arun", "6 mangoes", "9 coconuts")
-  offer(tab, "Bao", "6 coconuts", "11 mangosteens")
-  offer(tab, "Wayan", "3 mangosteens", "9 limes")
+  offer_each(tab, delta_route[..4])
   fill_baskets(tab, "Linh", "9 limes", "10 pineapples")
   for give in ["2 mangoes", "3 coconuts", "8 mangosteens"] { tab.click("Give {give}") }
   tab.click("Make the offer")
@@ -158,8 +148,6 @@ test "so does a trade of all five fruits" {
   expect not tab.overflows_horizontally(css("html"))
     and not tab.overflows_horizontally(css(".receipt"))
 }
-
-const saved_games: [u8] = embed "../saved_games.json"
 
 test "games that the first release saved have receipts" {
   set_time_limit(120s)
