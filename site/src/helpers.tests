@@ -18,6 +18,11 @@ pub fn go_by_the_map(tab: BrowserTab, market: Int) {
   tab.click(css("nav a[href$='={market}']"))
 }
 
+// The map has to be open.
+pub fn stars_on_the_map(tab: BrowserTab) -> List<Int> {
+  List.filled_by(12, i => tab.count(css("nav a[href$='={i + 1}'] .lit")))
+}
+
 pub fn pieces_drawn(tab: BrowserTab, boat: Int, fruit: Str) -> Int {
   tab.count(css(".berth:nth-child({boat + 1}) .heap use[href='#shape-{fruit}']"))
 }
@@ -121,4 +126,19 @@ pub fn move_step(tab: BrowserTab, from: Int, to: Int) {
   }
 
   tab.press("space")
+}
+
+// What the page says when storage is full.
+pub const unsaved_moves =
+  "Some moves are unsaved, and will be lost when the page closes. Your next move tries again."
+
+pub const unsaved_plan =
+  "This plan couldn't be saved, so its changes will be lost when the page closes."
+
+pub fn moves_dropped(place: Str) -> Text {
+  "Your unsaved moves in {place} were dropped, as another tab has saved its own."
+}
+
+pub fn plan_dropped(place: Str) -> Text {
+  "Your unsaved plan in {place} was dropped, as another tab has saved its own."
 }

@@ -85,18 +85,6 @@ test "two tabs add to one plan, even if one has missed the other's step" {
   expect steps(second) == ["1. Mali: 1 pineapple for 1 lime", "2. Arun: 1 pineapple for 1 coconut"]
 }
 
-test "a plan that can't be saved says so, and is saved by a later change" {
-  tab = open_tab("/")
-  tab.set_storage_full(true)
-  plan_step(tab, "Arun", "4 pineapples", "8 coconuts")
-  expect steps(tab) == the_loop[..1] and tab.count(css(".plan .alert")) == 1
-  tab.set_storage_full(false)
-  plan_step(tab, "Mali", "5 coconuts", "10 limes")
-  expect tab.count(css(".plan .alert")) == 0
-  tab.reload()
-  expect steps(tab) == the_loop
-}
-
 test "the warning lasts until the player next plans or moves in that market" {
   set_time_limit(120s)
   tab = open_tab("/?market=2")

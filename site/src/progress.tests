@@ -1,5 +1,7 @@
 import test_tabs { BrowserTab, TabStorageArea, css, open_tab, role }
-import ./helpers { cargo, clock, fill_baskets, give_up, offer, play_afresh, saved_games, win }
+import ./helpers {
+  cargo, clock, fill_baskets, give_up, offer, play_afresh, saved_games, stars_on_the_map, win,
+}
 
 with test_tabs
 
@@ -88,13 +90,6 @@ test "a saved move can't conjure fruit" {
   expect cargo(tab, 0) == "10 pineapples"
 }
 
-test "the game can still be played when nothing can be saved" {
-  tab = open_tab("/")
-  tab.set_storage_full(true)
-  win(tab)
-  expect tab.is_visible("The list is full!")
-}
-
 test "playing afresh asks first, and then wipes the chart" {
   tab = open_tab("/")
   win(tab)
@@ -181,25 +176,6 @@ test "the first release's games are kept when play goes on, and one that's wiped
 
   tab.click("Market 1: Heron Creek")
   expect stars_on_the_map(tab) == [0, 1, 3, 3, 3, 3, 3, 3, 3, 3, 3, 1]
-}
-
-test "the first release's games come along even if storage is full at the first move" {
-  set_time_limit(120s)
-  tab = open_tab("/?market=13")
-  tab.store(:local, "pineapple-journal", saved_games.utf8_lossy())
-  tab.set_storage_full(true)
-  offer(tab, "Wayan", "3 pineapples", "9 limes")
-  tab.set_storage_full(false)
-  offer(tab, "Noor", "6 limes", "8 mangosteens")
-  tab.reload()
-  expect tab.count(css(".prize .lit")) == 3
-
-  tab.click("Market 13: Open water")
-  expect stars_on_the_map(tab) == [2, 1, 3, 3, 3, 3, 3, 3, 3, 3, 3, 1]
-}
-
-fn stars_on_the_map(tab: BrowserTab) -> List<Int> {
-  List.filled_by(12, i => tab.count(css("nav a[href$='={i + 1}'] .lit")))
 }
 
 const warning = "Your saved games couldn't be read, so your stars and charts may be missing."
