@@ -1,6 +1,6 @@
-import ./helpers { offer, two_boats }
+import ./helpers { buy, sell, two_boats }
 
-const route: List<Offer> = [offer(0, 3, :pineapple, 6, :mango), offer(1, 5, :mango, 10, :coconut)]
+const route: List<Offer> = [buy, sell]
 
 fn is_market(list: Basket, offers: List<Offer>) -> Bool {
   Market.checked(two_boats().traders, list, offers) is not none

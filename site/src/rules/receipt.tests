@@ -1,6 +1,6 @@
 import ./builder
-import ./fruit { Basket, Fruit }
-import ./helpers { offer, small_market }
+import ./fruit { Fruit }
+import ./helpers { Try, offer, small_market }
 import ./market { starting_hold }
 import ./visit { Move, Visit }
 
@@ -38,27 +38,19 @@ test "a dead end has trades but no costs, until the player gives up" {
   expect receipt_after([ruinous], [:give_up]).costs?.total == 51
 }
 
-type Pieces = Int where 1 <= it <= 3
-data Try { to: u8, given: Pieces, give: u8, gotten: Pieces, get: u8, is_new_day: Bool }
-
-fn one_of(basket: Basket, choice: u8) -> Fruit { basket.kinds()[choice % basket.kinds().size] }
-
 // The model goes by how the boats change at each move, and never looks at the log.
-test "the receipt matches what was seen to happen to the boats" (tries: List<Try>) {
+test "the receipt matches what was seen to happen to the boats" (tries: List<(Try, Bool)>) {
   market = builder.build(each(1, 12))
   var moves = List<Move>(), visit = Visit(market), trades = List<Offer>(), gains = List<Int>()
-  for attempt in tries {
+  for (attempt, may_start_over) in tries {
     before = visit.boats
-    to = Int(attempt.to) % before.traders.size
-    (paid, bought) =
-      (one_of(before.hold, attempt.give), one_of(before.traders[to].stock, attempt.get))
-    made = offer(to, attempt.given, paid, attempt.gotten, bought)
-    if paid == bought { continue }
+    made = attempt.offer_in(before, most: 3)
+    if made.swap.give.kinds() == made.swap.get.kinds() { continue }
 
-    is_new_day = attempt.is_new_day and attempt.give % 4 == 0 and before != market.opening
+    is_new_day = may_start_over and attempt.give % 4 == 0 and before != market.opening
     moves.push(if is_new_day { :next_day } else { :offer(made) })
     visit = Visit.replay(market, moves)
-    (was, now) = (before.traders[to], visit.boats.traders[to])
+    (was, now) = (before.traders[made.to], visit.boats.traders[made.to])
     if now == was and not is_new_day { continue }
     if is_new_day {
       trades.clear()

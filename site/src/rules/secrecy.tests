@@ -1,10 +1,10 @@
-import ./helpers { offer, small_market }
+import ./helpers { offer, sell, small_market }
 
 // The small market, but its mangoes go for 2 and not 3, so that its route is cheaper.
 fn twin() -> Market {
   var traders = small_market().opening.traders
   traders[0].values.mango = 2
-  route = [offer(0, 2, :pineapple, 6, :mango), offer(1, 5, :mango, 10, :coconut)]
+  route = [offer(0, 2, :pineapple, 6, :mango), sell]
   Market.checked(traders, small_market().list, route) else panic("the route doesn't fill the list")
 }
 

@@ -2,13 +2,10 @@ import big
 import ./boats { Offer }
 import ./builder
 import ./fruit { Count, Fruit }
-import ./helpers { offer, small_market }
+import ./helpers { Try, buy, offer, one_of, sell, small_market }
 import ./values { Swap, Values }
 import ./verdict { Verdict }
 import ./visit { Move, Visit }
-
-const buy = offer(0, 3, :pineapple, 6, :mango)
-const sell = offer(1, 5, :mango, 10, :coconut)
 
 fn summary_after(moves: [Move], offers: [Offer]) -> Summary? {
   sight = Visit.replay(small_market(), moves).sight()
@@ -41,16 +38,13 @@ test "a half is rounded up, and a doubt is never rounded away" {
   expect sum_up(Walk(sight, [Offer { to: 1, swap: nearly }]))?.forecast == Forecast.open(99)
 }
 
-// A swap is drawn as choices among the fruit that's there, so that most steps can go ahead.
-data Pick { to: u8, give: u8, given: u8, get: u8, gotten: u8 }
-
+// This can be one piece more than there is, so that some steps are short.
 fn some_of(supply: Basket, kind: u8, count: u8) -> Basket {
-  kinds = supply.kinds()
-  fruit = kinds[Int(kind) % kinds.size]
+  fruit = one_of(supply, kind)
   Basket.of(fruit, 1 + Int(count) % (supply.count(fruit) + 1))
 }
 
-fn picked(pick: Pick, hold: Basket, stocks: [Basket]) -> Offer {
+fn picked(pick: Try, hold: Basket, stocks: [Basket]) -> Offer {
   to = Int(pick.to) % stocks.size
   give = some_of(hold, pick.give, pick.given)
   Offer { to, swap: Swap { give, get: some_of(stocks[to], pick.get, pick.gotten) } }
@@ -65,7 +59,7 @@ fn rounded(top: big.Integer, bottom: big.Integer) -> Forecast {
 
 type Stop = none_yet | blocked | full
 
-// The ticket's words, a step at a time.
+// README.md's rules for plans, followed a step at a time.
 type Model {
   list: Basket,
   hold: Basket,
@@ -100,8 +94,8 @@ fn Model.step(edit self, step: Offer) -> Verdict {
   :weighed(forecast: rounded(after, before), hold: @hold)
 }
 
-type Picks = List<Pick> where it.size <= 12
-type Few = List<Pick> where it.size <= 3
+type Picks = List<Try> where it.size <= 12
+type Few = List<Try> where it.size <= 3
 
 test "verdicts and summaries agree with a plain model" (shape: u8, real: Few, planned: Picks) {
   set_time_limit(120s)

@@ -1,8 +1,5 @@
-import ./helpers { offer, small_market }
+import ./helpers { buy, offer, sell, small_market }
 import ./visit { Move, Visit }
-
-const buy = offer(0, 3, :pineapple, 6, :mango)
-const sell = offer(1, 5, :mango, 10, :coconut)
 
 fn walk_after(moves: [Move], offers: [Offer]) -> Walk {
   Walk(Visit.replay(small_market(), moves).sight(), offers)

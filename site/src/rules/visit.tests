@@ -1,10 +1,9 @@
 import ./chart { Answer }
-import ./fruit { Fruit }
-import ./helpers { offer, small_market }
+import ./helpers { Try, offer, small_market }
 
 const stingy = Move.offer(offer(0, 1, :pineapple, 3, :mango))
-const buy = Move.offer(offer(0, 3, :pineapple, 6, :mango))
-const resell = Move.offer(offer(1, 5, :mango, 10, :coconut))
+const buy = Move.offer(helpers.buy)
+const resell = Move.offer(helpers.sell)
 const ruinous = Move.offer(offer(0, 9, :pineapple, 1, :mango))
 
 fn after(moves: [Move]) -> Visit { Visit.replay(small_market(), moves) }
@@ -47,24 +46,11 @@ test "any moves at all can be replayed, as damaged storage might have them" (mov
   expect after(moves).log.size <= moves.size
 }
 
-type Pieces = Int where 1 <= it <= 5
-data Try { is_to_second: Bool, given: Pieces, give: u8, gotten: Pieces, get: u8 }
-
-fn one_of(basket: Basket, choice: u8) -> Fruit { basket.kinds()[choice % basket.kinds().size] }
-
 test "a trader's answers are the offers made to them, in order" (tries: List<Try>) {
   var visit = after([]), expected = List<Answer>()
   for attempt in tries {
-    to = if attempt.is_to_second { 1 } else { 0 }
-    (hold, stock) = (visit.boats.hold, visit.boats.traders[to].stock)
-    made = offer(
-      to,
-      attempt.given,
-      one_of(hold, attempt.give),
-      attempt.gotten,
-      one_of(stock, attempt.get),
-    )
-    if to == 1 and visit.sight().obstacle(made) is none {
+    made = attempt.offer_in(visit.boats, most: 5)
+    if made.to == 1 and visit.sight().obstacle(made) is none {
       expected.push(Answer {
         swap: made.swap,
         is_yes: to_second(made.swap.give) >= to_second(made.swap.get),
