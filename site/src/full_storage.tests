@@ -1,9 +1,9 @@
 // What becomes of moves and plans that storage has refused, with one tab or two.
 import test_tabs { css, open_tab, role }
 import ./helpers {
-  cargo, clock, go_by_the_map, moves_dropped, offer, offer_outside, plan_dropped, plan_step,
-  plan_the_loop, play_afresh, saved_games, stars_on_the_map, steps, the_loop, unsaved_moves,
-  unsaved_plan, win,
+  cargo, clock, damaged_game, damaged_plan, go_by_the_map, moves_dropped, offer, offer_outside,
+  plan_dropped, plan_step, plan_the_loop, play_afresh, saved_games, stars_on_the_map, steps,
+  the_loop, unsaved_moves, unsaved_plan, win,
 }
 
 with test_tabs
@@ -101,6 +101,41 @@ test "the page says that moves are unsaved, in any market, until they've been sa
   expect cargo(tab, 0) == "8 pineapples and 3 limes"
   go_by_the_map(tab, 1)
   expect tab.is_visible("The list is full!")
+}
+
+test "unsaved moves are warned of before a damaged game and plan, and one move ends all three" {
+  set_time_limit(120s)
+  tab = open_tab("/?market=1")
+  tab.store(:unsent, "pineapple-journal", `{"moves":[[2,["shrug"]]]}`)
+  tab.store(:unsent, "pineapple-plan-2", "[")
+  expect tab.texts(role(:alert)) == []
+  tab.set_storage_full(true)
+  offer(tab, "Arun", "4 pineapples", "8 coconuts")
+  go_by_the_map(tab, 2)
+  expect tab.texts(role(:alert)) == [unsaved_moves, damaged_game, damaged_plan]
+
+  tab.set_storage_full(false)
+  offer(tab, "Wayan", "2 pineapples", "3 limes")
+  expect tab.texts(role(:alert)) == []
+  tab.reload()
+  go_by_the_map(tab, 1)
+  expect cargo(tab, 0) == "6 pineapples and 8 coconuts"
+}
+
+test "a journal that's damaged while moves are unsaved costs no game, and its text is kept" {
+  set_time_limit(120s)
+  tab = open_tab("/?market=1")
+  offer(tab, "Arun", "1 pineapple", "2 coconuts")
+  tab.set_storage_full(true)
+  offer(tab, "Arun", "1 pineapple", "2 coconuts")
+  tab.set_storage_full(false)
+  tab.store(:unsent, "pineapple-journal", "[")
+  expect tab.texts(role(:alert)) == [unsaved_moves]
+
+  offer(tab, "Arun", "1 pineapple", "2 coconuts")
+  tab.reload()
+  expect cargo(tab, 0) == "7 pineapples and 6 coconuts" and tab.texts(role(:alert)) == []
+  expect tab.stored(:unsent, "pineapple-journal.unread") == "["
 }
 
 test "on a small phone, the warning is in sight from the baskets, and hides nothing that has the focus" {

@@ -128,7 +128,14 @@ pub fn move_step(tab: BrowserTab, from: Int, to: Int) {
   tab.press("space")
 }
 
-// What the page says when storage is full.
+// What the page says when storage is damaged.
+pub const damaged_games =
+  "Your saved games couldn't be read, so your stars and charts may be missing."
+
+pub const damaged_game = "This market's saved game couldn't be read, so it starts afresh."
+pub const damaged_plan = "This market's saved plan couldn't be read, so it's been dropped."
+
+// What it says when storage is full.
 pub const unsaved_moves =
   "Some moves are unsaved, and will be lost when the page closes. Your next move tries again."
 

@@ -1,7 +1,7 @@
 import test_tabs { TabStorageArea, css, open_tab, role }
 import ./helpers {
-  cargo, clock, give_up, leaves, offer, plan_step, plan_summary, plan_the_loop, play_afresh,
-  says_yes, steps, the_loop, verdicts, win,
+  cargo, clock, damaged_plan, give_up, leaves, offer, plan_step, plan_summary, plan_the_loop,
+  play_afresh, says_yes, steps, the_loop, verdicts, win,
 }
 
 with test_tabs
@@ -15,8 +15,6 @@ const saved_loop = `{"steps":[`
 const saved_step = `{"steps":[`
   + `{"id":0,"offer":{"to":0,"swap":{"give":{"counts":[1,0,0,0,0]},"get":{"counts":[0,0,0,1,0]}}}}`
   + `]}`
-
-const warning = "This market's saved plan couldn't be read, so it's been dropped."
 
 test "a saved plan shows in its own market, and no other" {
   tab = open_tab("/")
@@ -54,11 +52,12 @@ test "however a plan is damaged, it's dropped with a warning, and costs no game 
     tab.store(:unsent, "pineapple-plan-1", `{"steps":[` + thirteen[..12].join(",") + "]}")
     expect tab.count(css(".planned")) == 12 and tab.count(css(".alert")) == 0
     tab.store(:unsent, "pineapple-plan-1", damaged)
-    expect tab.texts(role(:alert)) == [warning] and steps(tab) == []
+    expect tab.texts(role(:alert)) == [damaged_plan] and steps(tab) == []
   }
 
   tab.reload()
-  expect tab.texts(role(:alert)) == [warning] and cargo(tab, 0) == "9 pineapples and 2 coconuts"
+  expect tab.texts(role(:alert)) == [damaged_plan]
+    and cargo(tab, 0) == "9 pineapples and 2 coconuts"
   tab.visit("/?market=2")
   expect tab.count(css(".planned")) == 1 and tab.count(css(".alert")) == 0
 }
@@ -93,7 +92,7 @@ test "the warning lasts until the player next plans or moves in that market" {
   tab.click("Offer step 1 to Wayan")
   tab.visit("/?market=1")
   tab.reload()
-  expect tab.texts(css(".alert")) == [warning]
+  expect tab.texts(css(".alert")) == [damaged_plan]
 
   match each("plan", "offer", "give up") {
     "plan" => plan_step(tab, "Arun", "1 pineapple", "3 coconuts")

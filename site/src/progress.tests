@@ -1,6 +1,7 @@
 import test_tabs { BrowserTab, TabStorageArea, css, open_tab, role }
 import ./helpers {
-  cargo, clock, fill_baskets, give_up, offer, play_afresh, saved_games, stars_on_the_map, win,
+  cargo, clock, damaged_game, damaged_games, fill_baskets, give_up, offer, play_afresh, saved_games,
+  stars_on_the_map, win,
 }
 
 with test_tabs
@@ -178,9 +179,6 @@ test "the first release's games are kept when play goes on, and one that's wiped
   expect stars_on_the_map(tab) == [0, 1, 3, 3, 3, 3, 3, 3, 3, 3, 3, 1]
 }
 
-const warning = "Your saved games couldn't be read, so your stars and charts may be missing."
-const market_warning = "This market's saved game couldn't be read, so it starts afresh."
-
 test "one bad move in each of two old games costs just those two, wherever they were saved" {
   set_time_limit(120s)
   area = each(TabStorageArea.local, TabStorageArea.unsent)
@@ -194,7 +192,7 @@ test "one bad move in each of two old games costs just those two, wherever they 
 
   for number in [1, 2, 3, 12, 13, 999] {
     tab.visit("/?market={number}")
-    expect tab.texts(role(:alert)) == if number is 2 | 999 { [market_warning] } else { [] }
+    expect tab.texts(role(:alert)) == if number is 2 | 999 { [damaged_game] } else { [] }
   }
 }
 
@@ -217,7 +215,7 @@ test "a damaged game costs just its own market" {
   expect tab.count(css(".prize .lit")) == 3 and tab.count(role(:alert)) == 0
   tab.visit("/?market=2")
   expect clock(tab) == "Day 1 · 0 offers"
-  expect tab.texts(role(:alert)) == [market_warning]
+  expect tab.texts(role(:alert)) == [damaged_game]
 }
 
 test "a market's warning lasts until the next move there, and its damaged text for good" {
@@ -228,7 +226,7 @@ test "a market's warning lasts until the next move there, and its damaged text f
   tab.reload()
   third = tab.screen()
   tab.visit("/?market=2")
-  expect tab.texts(role(:alert)) == [market_warning]
+  expect tab.texts(role(:alert)) == [damaged_game]
 
   offer(tab, "Wayan", "6 pineapples", "9 limes")
   tab.reload()
@@ -256,10 +254,10 @@ test "however the journal is damaged, that's said, and playing on doesn't destro
   set_time_limit(120s)
   sound = `{"moves":[[2,["give_up"]]],"last_played":1}`
   (damaged, said) = each(
-    (sound.replace("}", ""), warning),
-    (sound.replace("moves", "mover"), warning),
-    (sound.replace("[2,", "[1000,"), warning),
-    (sound.replace(`2,["give_up"`, "1,[7"), market_warning),
+    (sound.replace("}", ""), damaged_games),
+    (sound.replace("moves", "mover"), damaged_games),
+    (sound.replace("[2,", "[1000,"), damaged_games),
+    (sound.replace(`2,["give_up"`, "1,[7"), damaged_game),
   )
 
   area = each(TabStorageArea.local, TabStorageArea.unsent)

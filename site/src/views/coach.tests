@@ -1,5 +1,5 @@
 import test_tabs { css, open_tab }
-import ../helpers { cargo, offer }
+import ../helpers { cargo, offer, start_over }
 
 with test_tabs
 
@@ -20,4 +20,19 @@ test "later markets have no note, but the rules are a click away" {
   expect tab.is_visible("A yes is binding.")
   tab.click("Back to the boats")
   expect not tab.is_visible("A yes is binding.")
+}
+
+test "the note moves on at the third yes, and is gone on a later day" {
+  set_time_limit(120s)
+  tab = open_tab("/")
+  for _ in 0..2 { offer(tab, "Arun", "1 pineapple", "2 coconuts") }
+  expect tab.texts(css(".coach"))[0].starts_with("A yes is final")
+  offer(tab, "Arun", "1 pineapple", "2 coconuts")
+  expect tab.texts(css(".coach")) == [
+    "Once the chart shows where a fruit is cheap and where it's prized, trade it by the basketful.",
+  ]
+
+  start_over(tab)
+  expect tab.count(css(".coach")) == 0
+  expect tab.texts(css(".clock p")) == ["You've been here before, so take your time."]
 }

@@ -29,6 +29,18 @@ test "a refusal counts as an offer, but not toward what was overpaid" {
     == ["It took you 3 offers, and you overpaid by 1 2/3 pineapples in all."]
 }
 
+test "the market after the last is the first" {
+  set_time_limit(120s)
+  tab = open_tab("/?market=999")
+  offer(tab, "Linh", "6 pineapples", "9 mangoes")
+  offer(tab, "Wayan", "4 mangoes", "8 limes")
+  offer(tab, "Arun", "5 limes", "8 pineapples")
+  expect tab.name_of(css(".prize .stars")) == "3 of 3 stars"
+  expect cargo(tab, 0) == "12 pineapples, 5 mangoes and 3 limes"
+  tab.click("Row to the next market")
+  expect tab.is_visible("Market 1: Heron Creek")
+}
+
 test "a ruinous offer ends the day, and tomorrow keeps the chart but earns one star" {
   tab = open_tab("/")
   offer(tab, "Arun", "1 pineapple", "3 coconuts")

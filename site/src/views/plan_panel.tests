@@ -44,6 +44,13 @@ test "a plan stops at twelve steps" {
   fill_baskets(tab, "Arun", "1 pineapple", "1 coconut")
   expect tab.is_disabled("Add to the plan") and tab.is_disabled("Add a step")
   expect tab.is_visible("The plan is full") and steps(tab).size == 12
+  expect tab.texts(css(".outlook")) == ["A plan can have 12 steps. Remove one to make room."]
+
+  tab.click("Change step 12")
+  fill_baskets(tab, "Mali", "1 coconut", "2 limes")
+  tab.click("Save the step")
+  expect steps(tab)[11..] == ["12. Mali: 1 coconut for 2 limes"]
+  expect tab.is_visible("The plan is full")
 }
 
 test "a trader's steps narrow each other, in whichever order" {

@@ -38,6 +38,19 @@ test "a win has a receipt, whose total is the win's, and a reload keeps it" {
   expect read_receipt(tab) == for_the_loop
 }
 
+test "a win by even trades overpaid nothing, and has no costliest trade" {
+  tab = open_tab("/")
+  offer(tab, "Arun", "4 pineapples", "8 coconuts")
+  offer(tab, "Mali", "5 coconuts", "12 limes")
+  expect tab.name_of(css(".prize .stars")) == "3 of 3 stars"
+  expect tab.texts(css(".summary")) == ["It took you 2 offers, and you never overpaid."]
+  expect read_receipt(tab) == [
+    "1. Arun: 4 pineapples for 8 coconuts, even",
+    "2. Mali: 5 coconuts for 12 limes, even",
+    "In all, you overpaid nothing.",
+  ]
+}
+
 test "a refusal has no line, and a mixed basket is priced whole" {
   set_time_limit(120s)
   tab = open_tab("/")
