@@ -9,6 +9,8 @@ limits site
   only site/src/rules/ may use site/src/rules/market.Market.checked
 
   // Nor may a view try out moves on a journal of its own.
-  only site/src/progress may use site/src/rules/journal.stet
+  only site/src/progress, site/src/saving, site/src/stores/ may use site/src/rules/journal.stet
+  only site/src/progress may use site/src/saving.journal, site/src/saving.begin_move, site/src/saving.save_game
+  only site/src/saving may use site/src/stores/
 
 ui site/

@@ -3,24 +3,25 @@ import widgets/dialog
 import ./art/fruit_art { FruitShapes }
 import ./plans
 import ./progress
+import ./saving
 import ./views/market_day { MarketDay }
 import ./views/unsaved_work { UnsavedWork }
 
 const config = site.Config { base: "./" }
 
 // A market's stars, chart and plan are only wiped after the player has agreed to that.
-claim before progress.forget(_) { dialog.confirm returned true }
+claim before progress.wipe(_) { dialog.confirm returned true }
 
 // Nothing else writes to the journal, so nothing else can take back a move.
-// A plan is only ever written under a key of its own, as plans.stet claims.
-claim never uses Storage.set except [progress.record, progress.forget, plans.change]
+// A plan is only ever written under a key of its own, as plan_store.stet claims.
+claim never uses Storage.set except [progress.record, progress.wipe, plans.change]
 
 view Page() {
   // This takes the focus when the market that had it is left.
   <main class="light" tabindex="-1">
     <FruitShapes/>
     <UnsavedWork/>
-    if progress.has_unplaced_damage {
+    if saving.has_unplaced_damage {
       <div class="alert warning" role="alert">
         "Your saved games couldn't be read, so your stars and charts may be missing."
       </div>
@@ -30,7 +31,7 @@ view Page() {
         "This market's saved game couldn't be read, so it starts afresh."
       </div>
     }
-    if progress.is_plan_damaged {
+    if plans.is_damaged {
       <div class="alert warning" role="alert" key={progress.number}>
         "This market's saved plan couldn't be read, so it's been dropped."
       </div>

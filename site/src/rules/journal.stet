@@ -200,7 +200,7 @@ pub fn Journal.record(edit self, seen: Bookmark, move: Move) -> ignorable Bool {
 
 // Only the game that the player saw can be wiped, and only if it's been won. Returns whether it
 // was.
-pub fn Journal.forget(edit self, seen: Bookmark) -> ignorable Bool {
+pub fn Journal.wipe(edit self, seen: Bookmark) -> ignorable Bool {
   claim result == old (@moves_at(seen.number) == seen.moves and @stars_at(seen.number) > 0)
   claim if old (@moves_at(seen.number) == seen.moves and @stars_at(seen.number) > 0) {
     not @moves.has(seen.number)

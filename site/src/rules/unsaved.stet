@@ -63,7 +63,7 @@ pub fn Unsaved.give_way<T: Equal + Copy + Owned>(edit self, saved: Map<Number, T
   @work.retain((number, work) => work.base == saved.get(number))
 }
 
-pub fn Unsaved.forget_drop(edit self, number: Number) {
+pub fn Unsaved.end_drop_warning(edit self, number: Number) {
   claim every other: Number {
     @dropped.has(other) == (other != number and old @dropped.has(other))
   }

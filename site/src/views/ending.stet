@@ -31,7 +31,7 @@ pub view Ending(
       accept: "Wipe them",
       is_destructive: true,
     ) {
-      progress.forget(seen)
+      progress.wipe(seen)
     }
   }
 

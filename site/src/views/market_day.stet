@@ -2,6 +2,7 @@
 import ../art/riverbank { Riverbank }
 import ../art/sky { Sky }
 import ../cast
+import ../plans
 import ../progress
 import ../rules/boats { Offer }
 import ../rules/builder { Number }
@@ -31,8 +32,8 @@ pub view MarketDay(number: Number) {
   live people = List.filled_by(@sight.cargo.stocks.size, boat => cast.person(number, boat))
   live person = @people[@chosen]
 
-  live steps = progress.plan.steps
-  live walk = Walk(@sight, progress.plan.offers())
+  live steps = plans.plan.steps
+  live walk = Walk(@sight, plans.plan.offers())
   live charts = @walk.charts  // These are the real ones, which are slow to work out twice.
   live total = summary.sum_up(@walk)
   live is_planning = @wants_to_plan and @sight.stage == :haggling
@@ -133,14 +134,12 @@ pub view MarketDay(number: Number) {
   }
 
   fn keep_step() {
-    progress.change_plan(
-      if @changing is some(step) { :rewrite(step, @offer) } else { :add(@offer) }
-    )
+    plans.change(if @changing is some(step) { :rewrite(step, @offer) } else { :add(@offer) })
     close_step()
   }
 
   fn change_plan(change: Change) {
-    progress.change_plan(change)
+    plans.change(change)
     close_step_if_gone()
   }
 

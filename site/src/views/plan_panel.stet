@@ -2,7 +2,7 @@
 import icons { Icon }
 import extra/sortable { Sortable }
 import ../cast { Person }
-import ../progress
+import ../plans
 import ../rules/fruit { Basket }
 import ../rules/plan { Change, Step, most_steps }
 import ../rules/sight { Entry, Sight }
@@ -62,7 +62,7 @@ pub view PlanPanel(
         "Clear the plan"
       </button>
     </header>
-    if progress.is_plan_unsaved {
+    if plans.is_unsaved {
       <div class="alert warning" role="alert">
         "This plan couldn't be saved, so its changes will be lost when the page closes."
       </div>

@@ -1,23 +1,23 @@
 // What this tab couldn't save, and what it has dropped. It's said in every market, and can't be
 // dismissed.
-import ../progress
 import ../rules/builder { Number }
+import ../saving
 
 pub view UnsavedWork() {
   <div class="unsaved-work">
-    if progress.has_unsaved_moves {
+    if saving.has_unsaved_moves {
       <div class="alert warning" role="alert">
         "Some moves are unsaved, and will be lost when the page closes. Your next move tries again."
       </div>
     }
-    if not progress.dropped_games.is_empty() {
+    if not saving.dropped_games.is_empty() {
       <div class="alert warning" role="alert">
-        "Your unsaved moves in {in_words(progress.dropped_games)} were dropped, as another tab has saved its own."
+        "Your unsaved moves in {in_words(saving.dropped_games)} were dropped, as another tab has saved its own."
       </div>
     }
-    if not progress.dropped_plans.is_empty() {
+    if not saving.dropped_plans.is_empty() {
       <div class="alert warning" role="alert">
-        "Your unsaved plan in {in_words(progress.dropped_plans)} was dropped, as another tab has saved its own."
+        "Your unsaved plan in {in_words(saving.dropped_plans)} was dropped, as another tab has saved its own."
       </div>
     }
   </div>
