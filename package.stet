@@ -5,12 +5,13 @@ limits site
   may connect to self
 
   // A market and a visit hold the traders' values and the route, so no view may get hold of one.
-  only site/src/rules/, site/src/progress may use site/src/rules/builder.build, site/src/rules/visit.stet
+  only site/src/rules/, site/src/open_market may use site/src/rules/builder.build, site/src/rules/visit.stet
   only site/src/rules/ may use site/src/rules/market.Market.checked
 
   // Nor may a view try out moves on a journal of its own.
-  only site/src/progress, site/src/saving, site/src/stores/ may use site/src/rules/journal.stet
-  only site/src/progress may use site/src/saving.journal, site/src/saving.begin_move, site/src/saving.save_game
+  only site/src/open_market, site/src/progress, site/src/saving, site/src/stores/ may use site/src/rules/journal.stet
+  only site/src/open_market, site/src/progress may use site/src/saving.journal
+  only site/src/progress may use site/src/saving.begin_move, site/src/saving.save_game
   only site/src/saving may use site/src/stores/
 
 ui site/

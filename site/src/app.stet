@@ -1,6 +1,7 @@
 import site
 import widgets/dialog
 import ./art/fruit_art { FruitShapes }
+import ./open_market
 import ./plans
 import ./progress
 import ./saving
@@ -26,17 +27,17 @@ view Page() {
         "Your saved games couldn't be read, so your stars and charts may be missing."
       </div>
     }
-    if progress.is_damaged_here {
-      <div class="alert warning" role="alert" key={progress.number}>
+    if open_market.is_damaged {
+      <div class="alert warning" role="alert" key={open_market.number}>
         "This market's saved game couldn't be read, so it starts afresh."
       </div>
     }
     if plans.is_damaged {
-      <div class="alert warning" role="alert" key={progress.number}>
+      <div class="alert warning" role="alert" key={open_market.number}>
         "This market's saved plan couldn't be read, so it's been dropped."
       </div>
     }
-    <MarketDay key={progress.number} number={progress.number}/>
+    <MarketDay key={open_market.number} number={open_market.number}/>
     <dialog.ConfirmDialog/>
   </main>
 }

@@ -1,6 +1,7 @@
 // Takes the place of the baskets once the day's trading is over.
 import widgets/dialog
 import ../cast { Person }
+import ../open_market
 import ../progress
 import ../rules/builder { Number, last_number }
 import ../rules/receipt { Receipt }
@@ -23,7 +24,7 @@ pub view Ending(
   action ask_to_replay() {
     skip if running
 
-    seen = progress.bookmark
+    seen = open_market.bookmark
     detail = "This market's stars, chart and plan will be wiped."
     if await dialog.confirm(
       "Play it afresh?",

@@ -1,5 +1,6 @@
 // The shopping list, the time of day, and the ways to stop.
 import widgets/dialog
+import ../open_market
 import ../progress
 import ../rules/sight { Sight }
 import ../rules/visit { Move }
@@ -12,7 +13,7 @@ pub view ErrandPanel(sight: Sight, is_first_market: Bool, on.leave) {
   action ask_first(question: Text, accept: Text, move: Move) {
     skip if running
 
-    seen = progress.bookmark
+    seen = open_market.bookmark
     if await dialog.confirm(question, detail: tomorrow, accept: accept, decline: "Keep trading") {
       progress.record(seen, move)
       await on.leave()

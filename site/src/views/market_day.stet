@@ -2,6 +2,7 @@
 import ../art/riverbank { Riverbank }
 import ../art/sky { Sky }
 import ../cast
+import ../open_market
 import ../plans
 import ../progress
 import ../rules/boats { Offer }
@@ -28,7 +29,7 @@ pub view MarketDay(number: Number) {
   var wants_to_plan = false
   var opened: Step? = none
 
-  live sight = progress.sight
+  live sight = open_market.sight
   live people = List.filled_by(@sight.cargo.stocks.size, boat => cast.person(number, boat))
   live person = @people[@chosen]
 
@@ -80,20 +81,20 @@ pub view MarketDay(number: Number) {
 
   // A refused offer stays in the baskets, to be sweetened.
   fn make_offer() {
-    progress.record(progress.bookmark, :offer(@offer))
+    progress.record(open_market.bookmark, :offer(@offer))
     if @sight.log.last()?.is_yes == true { @picked = Swap {} }
   }
 
   // While the player is planning, their baskets and their boat are left alone.
   fn offer_step(step: Step) {
     if not @is_planning { row_to(step.offer.to) }
-    progress.record(progress.bookmark, :offer(step.offer))
+    progress.record(open_market.bookmark, :offer(step.offer))
     if not @is_planning and @sight.log.last()?.is_yes == true { @picked = Swap {} }
     if @sight.stage == :haggling { close_step_if_gone() } else { put_baskets_away() }
   }
 
   fn leave(move: Move) {
-    progress.record(progress.bookmark, move)
+    progress.record(open_market.bookmark, move)
     put_baskets_away()
   }
 
@@ -192,14 +193,14 @@ pub view MarketDay(number: Number) {
       <Ending
         number={number}
         sight={@sight}
-        solution={progress.solution}
+        solution={open_market.solution}
         people={@people}
         on.move={leave(value)}
       />
     }
     <ChartPanel
       sight={@sight}
-      solution={progress.solution}
+      solution={open_market.solution}
       people={@people}
       charts={@charts}
       chosen={@chosen}

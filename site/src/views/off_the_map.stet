@@ -1,5 +1,6 @@
 // The games at markets that have only a number. Finding a game's stars means replaying it, so only
 // the rows near the visible ones are drawn.
+import ../open_market
 import ../progress
 import ../rules/builder { Number }
 import ./day_clock { StarRow }
@@ -12,7 +13,7 @@ pub view OffTheMap(markets: List<Number>, on.go) {
         <li>
           <a
             href="?market={number}"
-            aria-current={if number == progress.number { "page" }}
+            aria-current={if number == open_market.number { "page" }}
             on.click={on.go()}
           >
             <span>"Market {number}"</span>

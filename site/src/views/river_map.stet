@@ -2,6 +2,7 @@
 import router
 import widgets/dialog
 import ../cast { places }
+import ../open_market
 import ../progress
 import ../rules/builder { Number, last_number }
 import ./day_clock { StarRow }
@@ -47,8 +48,8 @@ view Stop(number: Number, on.go) {
     href="?market={number}"
     style.grid-row={@row + 1}
     style.grid-column={if @row % 2 == 0 { @along + 1 } else { stops_in_a_row - @along }}
-    aria-current={if number == progress.number { "page" }}
-    autofocus={number == progress.number}
+    aria-current={if number == open_market.number { "page" }}
+    autofocus={number == open_market.number}
     on.click={on.go()}
   >
     <b>"{number}"</b>
