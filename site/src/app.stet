@@ -7,6 +7,7 @@ import ./progress
 import ./saving
 import ./views/market_day { MarketDay }
 import ./views/unsaved_work { UnsavedWork }
+import ./views/warning { Warning }
 
 const config = site.Config { base: "./" }
 
@@ -23,19 +24,19 @@ view Page() {
     <FruitShapes/>
     <UnsavedWork/>
     if saving.has_unplaced_damage {
-      <div class="alert warning" role="alert">
+      <Warning>
         "Your saved games couldn't be read, so your stars and charts may be missing."
-      </div>
+      </Warning>
     }
     if open_market.is_damaged {
-      <div class="alert warning" role="alert" key={open_market.number}>
+      <Warning key={open_market.number}>
         "This market's saved game couldn't be read, so it starts afresh."
-      </div>
+      </Warning>
     }
     if plans.is_damaged {
-      <div class="alert warning" role="alert" key={open_market.number}>
+      <Warning key={open_market.number}>
         "This market's saved plan couldn't be read, so it's been dropped."
-      </div>
+      </Warning>
     }
     <MarketDay key={open_market.number} number={open_market.number}/>
     <dialog.ConfirmDialog/>

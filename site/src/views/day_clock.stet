@@ -1,6 +1,7 @@
 // How much of the day has gone, and how many stars are still to be had.
-import ../rules/score { Stars }
+import ../rules/score
 import ../rules/sight { Sight }
+import ./star_row { StarRow }
 
 pub view DayClock(sight: Sight) {
   live made = sight.offers_today().size
@@ -12,18 +13,6 @@ pub view DayClock(sight: Sight) {
       <p>{deadline(sight, @made)}</p>
     }
   </div>
-}
-
-pub view StarRow(stars: Stars) {
-  <svg class="stars" viewBox="0 0 72 24" role="img" aria-label="{stars} of 3 stars">
-    for star in 0..3 {
-      <path
-        class.lit={star < stars}
-        transform="translate({24 * star} 0)"
-        d="M12 2l3.1 6.3 6.9 1-5 4.9 1.2 6.8-6.2-3.2L5.8 21 7 14.2 2 9.3l6.9-1Z"
-      />
-    }
-  </svg>
 }
 
 fn deadline(sight: Sight, made: Int) -> Text {

@@ -9,8 +9,10 @@ import ../rules/score
 import ../rules/sight { Sight, Stage }
 import ../rules/visit { Move, Solution }
 import ./answer_key { AnswerKey }
-import ./day_clock { StarRow }
-import ./receipt_view { Pineapples, ReceiptView }
+import ./pineapples { Pineapples }
+import ./receipt_view { ReceiptView }
+import ./star_row { StarRow }
+import ./tomorrow { tomorrow }
 
 pub view Ending(
   number: Number,
@@ -76,9 +78,6 @@ table headline(stage: Stage) -> Str {
   :stranded => "That was too generous"
   else      => "The traders tell all"
 }
-
-pub const tomorrow =
-  "Tomorrow you get ten new pineapples and keep your chart, but can only earn one star."
 
 view Reckoning(offers: Int, overpaid: Int) {
   "It took you {offers.with_noun("offer", "offers")}, and "

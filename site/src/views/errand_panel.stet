@@ -6,8 +6,8 @@ import ../rules/sight { Sight }
 import ../rules/visit { Move }
 import ./coach { Coach }
 import ./day_clock { DayClock }
-import ./ending { tomorrow }
 import ./shopping_list { ShoppingList }
+import ./tomorrow { tomorrow }
 
 pub view ErrandPanel(sight: Sight, is_first_market: Bool, on.leave) {
   action ask_first(question: Text, accept: Text, move: Move) {

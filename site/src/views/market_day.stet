@@ -11,7 +11,7 @@ import ../rules/draft
 import ../rules/fruit { Basket }
 import ../rules/plan { Change, Step, most_steps }
 import ../rules/score
-import ../rules/summary
+import ../rules/summary { sum_up }
 import ../rules/values { Swap }
 import ../rules/verdict { Walk }
 import ../rules/visit { Move }
@@ -36,7 +36,7 @@ pub view MarketDay(number: Number) {
   live steps = plans.plan.steps
   live walk = Walk(@sight, plans.plan.offers())
   live charts = @walk.charts  // These are the real ones, which are slow to work out twice.
-  live total = summary.sum_up(@walk)
+  live summary = sum_up(@walk)
   live is_planning = @wants_to_plan and @sight.stage == :haggling
 
   // If the step that was opened has gone, the baskets are for a new one.
@@ -166,7 +166,7 @@ pub view MarketDay(number: Number) {
       >
         view recap() {
           if @is_planning and not @steps.is_empty() {
-            <PlanRecap total={@total} verdicts={@walk.verdicts}/>
+            <PlanRecap summary={@summary} verdicts={@walk.verdicts}/>
           }
         }
         if @setting is some(setting) {
@@ -213,7 +213,7 @@ pub view MarketDay(number: Number) {
         people={@people}
         steps={@steps}
         walk={@walk}
-        total={@total}
+        summary={@summary}
         changing={@changing}
         on.add={begin_step()}
         on.open={open_step(value)}

@@ -3,7 +3,7 @@
 import ../open_market
 import ../progress
 import ../rules/builder { Number }
-import ./day_clock { StarRow }
+import ./star_row { StarRow }
 
 pub view OffTheMap(markets: List<Number>, on.go) {
   <section class="off-the-map" aria-label="Off the map">

@@ -9,7 +9,7 @@ import ../rules/values { Swap }
 import ../rules/sight { Obstacle, Sight }
 import ../rules/summary { Summary }
 import ../rules/verdict { Setting, Verdict }
-import ./plan_panel { SummaryLine, VerdictLine }
+import ./plan_lines { SummaryLine, VerdictLine }
 import ./scales { Scales }
 import ./tray { Tray }
 
@@ -72,8 +72,8 @@ pub view OfferPanel(
 
 // The plan's summary is repeated here, since on a phone the plan and the list are out of sight.
 // A screen reader already hears it change in the plan, so this isn't a live region too.
-pub view PlanRecap(total: Summary?, verdicts: List<Verdict>) {
-  <p class="recap">"Your plan: " <SummaryLine total={total} verdicts={verdicts}/></p>
+pub view PlanRecap(summary: Summary?, verdicts: List<Verdict>) {
+  <p class="recap">"Your plan: " <SummaryLine summary={summary} verdicts={verdicts}/></p>
 }
 
 pub view RealFooter(sight: Sight, person: Person, chart: Chart, offer: Offer, on.offer) {

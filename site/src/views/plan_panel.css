@@ -7,7 +7,6 @@ b.yes { color: var(--yes) }
 b.no { color: var(--no) }
 
 .total { flex: 1 1 14rem }
-.outcome :global(svg) { display: inline-block; vertical-align: bottom }
 
 .first-offer { display: flex; flex-wrap: wrap; align-items: center; gap: 0.3rem 1rem }
 .first-offer button { min-height: 2.75rem; padding-inline: 1.25rem; font-size: 1rem; font-weight: 700 }

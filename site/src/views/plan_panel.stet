@@ -3,13 +3,13 @@ import icons { Icon }
 import extra/sortable { Sortable }
 import ../cast { Person }
 import ../plans
-import ../rules/fruit { Basket }
 import ../rules/plan { Change, Step, most_steps }
 import ../rules/sight { Entry, Sight }
 import ../rules/summary { Summary }
 import ../rules/verdict { Verdict, Walk }
 import ./basket_view { BasketLine, SwapLine }
-import ./day_clock { StarRow }
+import ./plan_lines { SummaryLine, VerdictLine }
+import ./warning { Warning }
 
 data Row { step: Step, number: Int, person: Person, verdict: Verdict }
 
@@ -18,7 +18,7 @@ pub view PlanPanel(
   people: List<Person>,
   steps: List<Step>,
   walk: Walk,
-  total: Summary?,
+  summary: Summary?,
   changing: Step?,
   on.add,
   on.open: Step,
@@ -44,7 +44,7 @@ pub view PlanPanel(
         if steps.is_empty() {
           "Try out a chain of swaps before you're bound to it. Planning is free."
         } else {
-          <SummaryLine total={total} verdicts={walk.verdicts}/>
+          <SummaryLine summary={summary} verdicts={walk.verdicts}/>
         }
       </p>
       <button
@@ -63,9 +63,9 @@ pub view PlanPanel(
       </button>
     </header>
     if plans.is_unsaved {
-      <div class="alert warning" role="alert">
+      <Warning>
         "This plan couldn't be saved, so its changes will be lost when the page closes."
-      </div>
+      </Warning>
     }
     if @rows.first() is some(first) {
       <FirstOffer
@@ -127,34 +127,6 @@ view FirstOffer(first: Row, is_open: Bool, latest: Entry?, people: List<Person>,
   </div>
 }
 
-// What a plan comes to, unless it's empty.
-pub view SummaryLine(total: Summary?, verdicts: List<Verdict>) {
-  if total is some(unblocked) {
-    <Total total={unblocked}/>
-  } else if verdicts.find_where(verdict => verdict.is_blocked()) is some(at) {
-    <b class="no">"Blocked at step {at + 1}."</b>
-  }
-}
-
-view Total(total: Summary) {
-  <span class="odds">
-    if total.forecast is :open(percent) {
-      <b>"{percent}%"</b> " of the combinations accept every step."
-    } else {
-      <b class="yes">"The plan is sure."</b>
-    }
-  </span>
-  " "
-  <span class="outcome">
-    match total.outcome {
-      :lacks(missing) => "The list would still lack {missing.in_words()}."
-      :fills(stars) => {
-        "It fills the list. " <StarRow stars={stars}/>
-      }
-    }
-  </span>
-}
-
 view Card(row: Row, is_open: Bool, on.open, on.remove) {
   <div
     class="planned"
@@ -178,31 +150,4 @@ view Card(row: Row, is_open: Bool, on.open, on.remove) {
       </button>
     </div>
   </div>
-}
-
-pub view VerdictLine(verdict: Verdict, person: Person) {
-  match verdict {
-    :weighed(:sure_yes, _) => <b class="yes">"A sure yes."</b>
-    :weighed(:open(percent), _) => {
-      <b>"{percent}%"</b> " of the chart says yes."
-    }
-    :weighed(:sure_no, _) => {
-      <b class="no">"Blocked:"</b> " a sure no from {person.title}."
-    }
-    :short(yours, theirs) => {
-      <b class="no">"Blocked:"</b> " {shortage(yours, theirs, person)}."
-    }
-    :unjudged => "Not judged, as an earlier step is blocked."
-    :not_needed => "Not needed, as the list would be full."
-  }
-}
-
-fn shortage(yours: Basket, theirs: Basket, person: Person) -> Text {
-  var parts = List<Text>()
-  if not yours.is_empty() { parts.push("your boat lacks {yours.in_words()}") }
-  if not theirs.is_empty() {
-    parts.push("{person.title}'s boat lacks {theirs.in_words()}")
-  }
-
-  parts.join(", and ")
 }

@@ -1,9 +1,8 @@
 // Today's trades, and what they cost.
 import ../cast { Person }
 import ../rules/receipt { Receipt }
-import ../rules/values { pineapple_value }
 import ./basket_view { SwapLine }
-import ./fraction { Fraction }
+import ./pineapples { Pineapples }
 
 pub view ReceiptView(receipt: Receipt, people: List<Person>) {
   <section class="receipt" aria-label="Receipt">
@@ -45,10 +44,4 @@ pub view ReceiptView(receipt: Receipt, people: List<Person>) {
       }
     }
   </section>
-}
-
-// Gives a worth on the traders' scale in words such as "1⅔ pineapples".
-pub view Pineapples(worth: Int) {
-  <Fraction top={worth} bottom={pineapple_value}/>
-  if worth > pineapple_value { " pineapples" } else { " pineapple" }
 }

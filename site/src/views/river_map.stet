@@ -5,8 +5,8 @@ import ../cast { places }
 import ../open_market
 import ../progress
 import ../rules/builder { Number, last_number }
-import ./day_clock { StarRow }
 import ./off_the_map { OffTheMap }
+import ./star_row { StarRow }
 
 const stops_in_a_row = 4
 

@@ -2,23 +2,24 @@
 // dismissed.
 import ../rules/builder { Number }
 import ../saving
+import ./warning { Warning }
 
 pub view UnsavedWork() {
   <div class="unsaved-work">
     if saving.has_unsaved_moves {
-      <div class="alert warning" role="alert">
+      <Warning>
         "Some moves are unsaved, and will be lost when the page closes. Your next move tries again."
-      </div>
+      </Warning>
     }
     if not saving.dropped_games.is_empty() {
-      <div class="alert warning" role="alert">
+      <Warning>
         "Your unsaved moves in {in_words(saving.dropped_games)} were dropped, as another tab has saved its own."
-      </div>
+      </Warning>
     }
     if not saving.dropped_plans.is_empty() {
-      <div class="alert warning" role="alert">
+      <Warning>
         "Your unsaved plan in {in_words(saving.dropped_plans)} was dropped, as another tab has saved its own."
-      </div>
+      </Warning>
     }
   </div>
 }
