@@ -14,14 +14,13 @@ import ./receipt_view { ReceiptView }
 import ./star_row { StarRow }
 import ./tomorrow { tomorrow }
 
-pub view Ending(
-  number: Number,
-  sight: Sight,
-  solution: Solution?,
-  people: List<Person>,
-  on.move: Move,
-) {
+pub view Ending(number: Number, sight: Sight, solution: Solution?, people: List<Person>, on.leave) {
   live receipt = Receipt(sight, solution)
+
+  fn leave(move: Move) {
+    progress.record(open_market.bookmark, move)
+    on.leave()
+  }
 
   action ask_to_replay() {
     skip if running
@@ -58,7 +57,7 @@ pub view Ending(
     }
     <footer>
       if sight.stage == :stranded {
-        <button on.click={on.move(:give_up)}>"Show the answer"</button>
+        <button on.click={leave(:give_up)}>"Show the answer"</button>
       }
       if sight.stage == :filled {
         <button on.click={ask_to_replay()}>"Play it afresh"</button>
@@ -66,7 +65,7 @@ pub view Ending(
           "Row to the next market"
         </a>
       } else {
-        <button class="primary" on.click={on.move(:next_day)}>"Come back tomorrow"</button>
+        <button class="primary" on.click={leave(:next_day)}>"Come back tomorrow"</button>
       }
     </footer>
     <ReceiptView receipt={@receipt} people={people}/>

@@ -1,82 +1,117 @@
 // Where the player fills two baskets, for a real offer or for a step of the plan.
 import icons { Icon }
 import ../cast { Person }
-import ../rules/boats { Cargo, Offer }
+import ../rules/boats { Offer }
 import ../rules/chart { Chart }
 import ../rules/plan { most_steps }
 import ../rules/reading { Forecast }
 import ../rules/values { Swap }
 import ../rules/sight { Obstacle, Sight }
 import ../rules/summary { Summary }
-import ../rules/verdict { Setting, Verdict }
+import ../rules/verdict { Verdict }
+import ./baskets { Sketch, two_baskets }
 import ./plan_lines { SummaryLine, VerdictLine }
 import ./scales { Scales }
 import ./tray { Tray }
 
-// The children are a RealFooter or a StepFooter. `recap` goes just under the baskets.
 pub view OfferPanel(
-  title: Str,
-  is_planning: Bool,
-  cargo: Cargo,
-  person: Person,
-  chart: Chart,
-  offer: Offer,
-  recap: view(),
-  children: view(),
-  on.planning: Bool,
-  on.pick: Swap,
-  on.next_boat,
+  baskets: two_baskets,
+  sight: Sight,
+  people: List<Person>,
+  charts: List<Chart>,
+  summary: Summary?,
+  verdicts: List<Verdict>,
 ) {
+  live offer = baskets.offer
+  live person = people[baskets.chosen]
+  live is_planning = baskets.sketch is not none
+  live cargo = baskets.sketch?.setting.cargo else sight.cargo
+  live chart = baskets.sketch?.setting.chart else charts[baskets.chosen]
+
   <section
     class="panel offer"
     tabindex="-1"
-    class.planning={is_planning}
-    aria-label={if is_planning { "Planning" } else { "Your offer" }}
+    class.planning={@is_planning}
+    aria-label={if @is_planning { "Planning" } else { "Your offer" }}
   >
     <div class="mode">
       <div class="segmented" role="group" aria-label="What the baskets are for">
-        <button class="small" aria-pressed={not is_planning} on.click={on.planning(false)}>
+        <button
+          class="small"
+          aria-pressed={not @is_planning}
+          on.click={baskets.switch_to_real_offer()}
+        >
           "Real offer"
         </button>
-        <button class="small" aria-pressed={is_planning} on.click={on.planning(true)}>
+        <button class="small" aria-pressed={@is_planning} on.click={baskets.switch_to_plan()}>
           "Plan"
         </button>
       </div>
       <small>
-        if is_planning { "Nothing here is offered." } else { "A yes here is binding." }
+        if @is_planning { "Nothing here is offered." } else { "A yes here is binding." }
       </small>
     </div>
     <header>
-      <h2 id="baskets" tabindex="-1">{title}</h2>
+      <h2 id="baskets" tabindex="-1">{title(baskets.sketch, @person)}</h2>
       <button
         class="ghost small"
         aria-label="Empty the baskets"
-        aria-disabled={offer.swap == Swap {}}
-        on.click={on.pick(Swap {})}
+        aria-disabled={@offer.swap == Swap {}}
+        on.click={baskets.pick(Swap {})}
       >
         "Empty"
       </button>
-      <button class="ghost small" on.click={on.next_boat()}>
+      <button class="ghost small" on.click={baskets.row_to((baskets.chosen + 1) % people.size)}>
         "Next boat" <Icon name={icons.chevron_right}/>
       </button>
     </header>
     <div class="trays">
-      <Tray swap={offer.swap} side={:give} supply={cargo.hold} on.pick={on.pick(value)}/>
-      <Tray swap={offer.swap} side={:get} supply={cargo.stocks[offer.to]} on.pick={on.pick(value)}/>
+      <Tray swap={@offer.swap} side={:give} supply={@cargo.hold} on.pick={baskets.pick(value)}/>
+      <Tray
+        swap={@offer.swap}
+        side={:get}
+        supply={@cargo.stocks[@offer.to]}
+        on.pick={baskets.pick(value)}
+      />
     </div>
-    recap()
-    <Scales chart={chart} swap={offer.swap} person={person}/>
-    children()
+    if @is_planning and not verdicts.is_empty() {
+      <PlanRecap summary={summary} verdicts={verdicts}/>
+    }
+    <Scales chart={@chart} swap={@offer.swap} person={@person}/>
+    if baskets.sketch is some(sketch) {
+      <StepFooter
+        sketch={sketch}
+        person={@person}
+        offer={@offer}
+        on.keep={baskets.keep_step()}
+        on.cancel={baskets.close_step()}
+      />
+    } else {
+      <RealFooter
+        sight={sight}
+        person={@person}
+        chart={@chart}
+        offer={@offer}
+        on.offer={baskets.make_offer(baskets.offer)}
+      />
+    }
   </section>
+}
+
+fn title(sketch: Sketch?, person: Person) -> Text {
+  step = sketch else return "Make {person.title} an offer"
+  if step.replaces is not none { return "Change step {step.earlier + 1} with {person.title}" }
+  if step.earlier == most_steps { return "The plan is full" }
+  "Plan step {step.earlier + 1} with {person.title}"
 }
 
 // The plan's summary is repeated here, since on a phone the plan and the list are out of sight.
 // A screen reader already hears it change in the plan, so this isn't a live region too.
-pub view PlanRecap(summary: Summary?, verdicts: List<Verdict>) {
+view PlanRecap(summary: Summary?, verdicts: List<Verdict>) {
   <p class="recap">"Your plan: " <SummaryLine summary={summary} verdicts={verdicts}/></p>
 }
 
-pub view RealFooter(sight: Sight, person: Person, chart: Chart, offer: Offer, on.offer) {
+view RealFooter(sight: Sight, person: Person, chart: Chart, offer: Offer, on.offer) {
   live obstacle = sight.obstacle(offer)
   live latest = sight.offers_today().last()
   live has_just_agreed = @latest is some(entry) and entry.is_yes and entry.offer.to == offer.to
@@ -99,37 +134,29 @@ pub view RealFooter(sight: Sight, person: Person, chart: Chart, offer: Offer, on
   </footer>
 }
 
-// `earlier` is the number of steps before this one.
-pub view StepFooter(
-  setting: Setting,
-  person: Person,
-  offer: Offer,
-  earlier: Int,
-  is_change: Bool,
-  on.keep,
-  on.cancel,
-) {
-  live is_ready = earlier < most_steps and plan.has_both_baskets(offer.swap)
+view StepFooter(sketch: Sketch, person: Person, offer: Offer, on.keep, on.cancel) {
+  live is_change = sketch.replaces is not none
+  live is_ready = sketch.earlier < most_steps and plan.has_both_baskets(offer.swap)
 
   <footer>
     <p class="outlook">
       if @is_ready {
-        <VerdictLine verdict={setting.verdict(offer)} person={person}/>
-      } else if earlier == most_steps {
+        <VerdictLine verdict={sketch.setting.verdict(offer)} person={person}/>
+      } else if sketch.earlier == most_steps {
         "A plan can have {most_steps} steps. Remove one to make room."
       } else if not offer.swap.give.is_empty() {
         "Now pick what you'd want from {person.title}."
-      } else if earlier == 0 {
+      } else if sketch.earlier == 0 {
         "Pick some of your fruit to give."
       } else {
-        "Pick from what you'd have after step {earlier}."
+        "Pick from what you'd have after step {sketch.earlier}."
       }
     </p>
-    if is_change {
+    if @is_change {
       <button class="ghost" on.click={on.cancel()}>"Cancel"</button>
     }
     <button class="pencil" aria-disabled={not @is_ready} on.click={if @is_ready { on.keep() }}>
-      if is_change { "Save the step" } else { "Add to the plan" }
+      if @is_change { "Save the step" } else { "Add to the plan" }
     </button>
   </footer>
 }

@@ -3,37 +3,37 @@ import icons { Icon }
 import extra/sortable { Sortable }
 import ../cast { Person }
 import ../plans
-import ../rules/plan { Change, Step, most_steps }
+import ../rules/plan { Step, most_steps }
 import ../rules/sight { Entry, Sight }
 import ../rules/summary { Summary }
-import ../rules/verdict { Verdict, Walk }
+import ../rules/verdict { Verdict }
 import ./basket_view { BasketLine, SwapLine }
+import ./baskets { two_baskets }
 import ./plan_lines { SummaryLine, VerdictLine }
 import ./warning { Warning }
 
 data Row { step: Step, number: Int, person: Person, verdict: Verdict }
 
 pub view PlanPanel(
+  baskets: two_baskets,
   sight: Sight,
   people: List<Person>,
   steps: List<Step>,
-  walk: Walk,
   summary: Summary?,
-  changing: Step?,
-  on.add,
-  on.open: Step,
-  on.change: Change,
-  on.offer: Step,
+  verdicts: List<Verdict>,
 ) {
+  live changing = baskets.sketch?.replaces
   live rows = List.filled_by(steps.size, i => Row {
     step: steps[i],
     number: i + 1,
     person: people[steps[i].offer.to],
-    verdict: walk.verdicts[i],
+    verdict: verdicts[i],
   })
 
   fn move(id: Int, to: Int) {
-    if steps.first_where(step => step.id == id) is some(step) { on.change(:move(step, to: to)) }
+    if steps.first_where(step => step.id == id) is some(step) {
+      baskets.change_plan(:move(step, to: to))
+    }
   }
 
   // This takes the focus when the step that had it is removed.
@@ -44,20 +44,20 @@ pub view PlanPanel(
         if steps.is_empty() {
           "Try out a chain of swaps before you're bound to it. Planning is free."
         } else {
-          <SummaryLine summary={summary} verdicts={walk.verdicts}/>
+          <SummaryLine summary={summary} verdicts={verdicts}/>
         }
       </p>
       <button
         class="small"
         aria-disabled={steps.size == most_steps}
-        on.click={if steps.size < most_steps { on.add() }}
+        on.click={if steps.size < most_steps { baskets.begin_step() }}
       >
         "Add a step"
       </button>
       <button
         class="small"
         aria-disabled={steps.is_empty()}
-        on.click={if not steps.is_empty() { on.change(:clear) }}
+        on.click={if not steps.is_empty() { baskets.change_plan(:clear) }}
       >
         "Clear the plan"
       </button>
@@ -70,10 +70,10 @@ pub view PlanPanel(
     if @rows.first() is some(first) {
       <FirstOffer
         first={first}
-        is_open={first.step == changing}
+        is_open={first.step == @changing}
         latest={sight.offers_today().last()}
         people={people}
-        on.offer={on.offer(first.step)}
+        on.offer={baskets.offer_step(first.step)}
       />
       <Sortable
         class="steps"
@@ -87,9 +87,9 @@ pub view PlanPanel(
         view row(row) {
           <Card
             row={row}
-            is_open={row.step == changing}
-            on.open={on.open(row.step)}
-            on.remove={on.change(:remove(row.step))}
+            is_open={row.step == @changing}
+            on.open={baskets.open_step(row.step)}
+            on.remove={baskets.change_plan(:remove(row.step))}
           />
         }
       </Sortable>
