@@ -1,8 +1,10 @@
-// The open market's plan, and the changes that are made to it.
+// The open market's plan, what it comes to, and the changes that are made to it.
 import json
 import ./open_market
 import ./rules/plan { Change, Plan }
 import ./rules/sight { Entry }
+import ./rules/summary { sum_up }
+import ./rules/verdict { Walk }
 import ./saving
 
 // This is none if the plan can't be read.
@@ -15,6 +17,9 @@ live readable: Plan? = if saving.plan_text(open_market.number) is some(text) {
 pub live plan = @readable else Plan()
 pub live is_damaged = @readable is none
 pub live is_unsaved = saving.has_unsaved_plan(open_market.number)
+
+pub live walk = Walk(open_market.sight, @plan.offers())
+pub live summary = sum_up(@walk)
 
 pub fn change(wanted: Change) {
   saving.begin_planning(open_market.number)

@@ -8,7 +8,7 @@ import ./rules/visit { Move }
 import ./stores/journal_store
 import ./stores/plan_store
 
-var saved_games = journal_store.on_opening()
+var saved_games = journal_store.last_heard()
 var saved_plans = plan_store.read()
 
 var unsaved_games = Unsaved<List<Move>>()

@@ -20,10 +20,10 @@ pub live is_unreadable = if @has_moved_in {
   @first_release.is_unreadable
 }
 
-live held = if @has_moved_in { @slot.value } else { @first_release.value }
-
-// What's saved as the page opens. After that, only `read` can tell.
-pub fn on_opening() -> Journal { @held }
+// This is right as the page opens. After that, call `read`.
+pub fn last_heard() -> Journal {
+  if @has_moved_in { @slot.value } else { @first_release.value }
+}
 
 // Returns none if there's no telling what's saved.
 pub fn read() -> Journal? {
@@ -35,7 +35,7 @@ pub fn read() -> Journal? {
     return Journal.read(Storage.get(:unsent, key) else return @first_release.value)
   }
 
-  @held
+  last_heard()
 }
 
 // Returns false if storage refused it.

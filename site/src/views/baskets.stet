@@ -7,7 +7,7 @@ import ../rules/draft
 import ../rules/fruit { Basket }
 import ../rules/plan { Change, Step, has_both_baskets }
 import ../rules/values { Swap }
-import ../rules/verdict { Setting, Walk }
+import ../rules/verdict { Setting }
 
 // What the baskets are for.
 type Purpose = real_offer | new_step | change(Step)
@@ -15,7 +15,7 @@ type Purpose = real_offer | new_step | change(Step)
 // A step that's being picked. `earlier` is the number of steps before it.
 pub data Sketch { replaces: Step?, earlier: Int, setting: Setting }
 
-pub helper two_baskets(walk: Walk) {
+pub helper two_baskets() {
   pub var chosen = 0
   var picked = Swap {}
   var wanted = Purpose.real_offer
@@ -57,7 +57,7 @@ pub helper two_baskets(walk: Walk) {
 
   fn sketch_in_place_of(replaces: Step?) -> Sketch {
     earlier = @steps.find_where(step => step == replaces) else @steps.size
-    Sketch { replaces, earlier, setting: walk.setting(earlier, @chosen) }
+    Sketch { replaces, earlier, setting: plans.walk.setting(earlier, @chosen) }
   }
 
   pub fn pick(swap: Swap) { @picked = swap }

@@ -6,8 +6,6 @@ import ../open_market
 import ../plans
 import ../rules/builder { Number }
 import ../rules/score
-import ../rules/summary { sum_up }
-import ../rules/verdict { Walk }
 import ./baskets { two_baskets }
 import ./chart_panel { ChartPanel }
 import ./ending { Ending }
@@ -20,12 +18,8 @@ import ./plan_panel { PlanPanel }
 pub view MarketDay(number: Number) {
   live sight = open_market.sight
   live people = List.filled_by(@sight.cargo.stocks.size, boat => cast.person(number, boat))
-
-  live walk = Walk(@sight, plans.plan.offers())
-  live charts = @walk.charts  // These are the real ones, which are slow to work out twice.
-  live summary = sum_up(@walk)
-
-  live baskets = two_baskets(@walk)
+  live charts = plans.walk.charts  // These are the real ones, which are slow to work out twice.
+  live baskets = two_baskets()
 
   <div class="scene {score.hour(@sight).name}">
     <Sky daylight_used={score.daylight_used(@sight)}/>
@@ -45,9 +39,8 @@ pub view MarketDay(number: Number) {
         baskets={@baskets}
         sight={@sight}
         people={@people}
-        charts={@charts}
-        summary={@summary}
-        verdicts={@walk.verdicts}
+        cargo={@baskets.sketch?.setting.cargo else @sight.cargo}
+        chart={@baskets.sketch?.setting.chart else @charts[@baskets.chosen]}
       />
     } else {
       <Ending
@@ -68,14 +61,7 @@ pub view MarketDay(number: Number) {
       weighed={@baskets.weighed}
     />
     if @sight.stage == :haggling {
-      <PlanPanel
-        baskets={@baskets}
-        sight={@sight}
-        people={@people}
-        steps={plans.plan.steps}
-        summary={@summary}
-        verdicts={@walk.verdicts}
-      />
+      <PlanPanel baskets={@baskets} sight={@sight} people={@people}/>
     }
   </div>
 }

@@ -1,7 +1,8 @@
 // Where the player fills two baskets, for a real offer or for a step of the plan.
 import icons { Icon }
 import ../cast { Person }
-import ../rules/boats { Offer }
+import ../plans
+import ../rules/boats { Cargo, Offer }
 import ../rules/chart { Chart }
 import ../rules/plan { most_steps }
 import ../rules/reading { Forecast }
@@ -14,19 +15,17 @@ import ./plan_lines { SummaryLine, VerdictLine }
 import ./scales { Scales }
 import ./tray { Tray }
 
+// For a step, the cargo and the chart are as the earlier steps would leave them.
 pub view OfferPanel(
   baskets: two_baskets,
   sight: Sight,
   people: List<Person>,
-  charts: List<Chart>,
-  summary: Summary?,
-  verdicts: List<Verdict>,
+  cargo: Cargo,
+  chart: Chart,
 ) {
   live offer = baskets.offer
   live person = people[baskets.chosen]
   live is_planning = baskets.sketch is not none
-  live cargo = baskets.sketch?.setting.cargo else sight.cargo
-  live chart = baskets.sketch?.setting.chart else charts[baskets.chosen]
 
   <section
     class="panel offer"
@@ -66,18 +65,18 @@ pub view OfferPanel(
       </button>
     </header>
     <div class="trays">
-      <Tray swap={@offer.swap} side={:give} supply={@cargo.hold} on.pick={baskets.pick(value)}/>
+      <Tray swap={@offer.swap} side={:give} supply={cargo.hold} on.pick={baskets.pick(value)}/>
       <Tray
         swap={@offer.swap}
         side={:get}
-        supply={@cargo.stocks[@offer.to]}
+        supply={cargo.stocks[@offer.to]}
         on.pick={baskets.pick(value)}
       />
     </div>
-    if @is_planning and not verdicts.is_empty() {
-      <PlanRecap summary={summary} verdicts={verdicts}/>
+    if @is_planning and not plans.plan.steps.is_empty() {
+      <PlanRecap summary={plans.summary} verdicts={plans.walk.verdicts}/>
     }
-    <Scales chart={@chart} swap={@offer.swap} person={@person}/>
+    <Scales chart={chart} swap={@offer.swap} person={@person}/>
     if baskets.sketch is some(sketch) {
       <StepFooter
         sketch={sketch}
@@ -90,7 +89,7 @@ pub view OfferPanel(
       <RealFooter
         sight={sight}
         person={@person}
-        chart={@chart}
+        chart={chart}
         offer={@offer}
         on.offer={baskets.make_offer(baskets.offer)}
       />

@@ -5,7 +5,6 @@ import ../cast { Person }
 import ../plans
 import ../rules/plan { Step, most_steps }
 import ../rules/sight { Entry, Sight }
-import ../rules/summary { Summary }
 import ../rules/verdict { Verdict }
 import ./basket_view { BasketLine, SwapLine }
 import ./baskets { two_baskets }
@@ -14,24 +13,19 @@ import ./warning { Warning }
 
 data Row { step: Step, number: Int, person: Person, verdict: Verdict }
 
-pub view PlanPanel(
-  baskets: two_baskets,
-  sight: Sight,
-  people: List<Person>,
-  steps: List<Step>,
-  summary: Summary?,
-  verdicts: List<Verdict>,
-) {
+pub view PlanPanel(baskets: two_baskets, sight: Sight, people: List<Person>) {
+  live steps = plans.plan.steps
+  live verdicts = plans.walk.verdicts
   live changing = baskets.sketch?.replaces
-  live rows = List.filled_by(steps.size, i => Row {
-    step: steps[i],
+  live rows = List.filled_by(@steps.size, i => Row {
+    step: @steps[i],
     number: i + 1,
-    person: people[steps[i].offer.to],
-    verdict: verdicts[i],
+    person: people[@steps[i].offer.to],
+    verdict: @verdicts[i],
   })
 
   fn move(id: Int, to: Int) {
-    if steps.first_where(step => step.id == id) is some(step) {
+    if @steps.first_where(step => step.id == id) is some(step) {
       baskets.change_plan(:move(step, to: to))
     }
   }
@@ -41,23 +35,23 @@ pub view PlanPanel(
     <header>
       <h2>"Your plan"</h2>
       <p class="total" aria-live="polite" aria-atomic="true">
-        if steps.is_empty() {
+        if @steps.is_empty() {
           "Try out a chain of swaps before you're bound to it. Planning is free."
         } else {
-          <SummaryLine summary={summary} verdicts={verdicts}/>
+          <SummaryLine summary={plans.summary} verdicts={@verdicts}/>
         }
       </p>
       <button
         class="small"
-        aria-disabled={steps.size == most_steps}
-        on.click={if steps.size < most_steps { baskets.begin_step() }}
+        aria-disabled={@steps.size == most_steps}
+        on.click={if @steps.size < most_steps { baskets.begin_step() }}
       >
         "Add a step"
       </button>
       <button
         class="small"
-        aria-disabled={steps.is_empty()}
-        on.click={if not steps.is_empty() { baskets.change_plan(:clear) }}
+        aria-disabled={@steps.is_empty()}
+        on.click={if not @steps.is_empty() { baskets.change_plan(:clear) }}
       >
         "Clear the plan"
       </button>
