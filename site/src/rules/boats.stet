@@ -1,7 +1,7 @@
 // Who has which fruit, and the one way that it changes hands.
 import json { Json }
 import ./fruit { Basket, Fruit }
-import ./values { Swap, Values }
+import ./values { Swap, Values, excess }
 
 pub data Trader { values: Values, stock: Basket }
 
@@ -98,4 +98,15 @@ fn Trader.after(self, swap: Swap) -> Trader {
   claim @values.accepts(swap) == (result.wealth() >= @wealth())
 
   Trader { values: @values, stock: @stock.without(swap.get).plus(swap.give) }
+}
+
+// A swap leaves its trader better off by just what it overpaid.
+pub proof fn stock_is_worth_more(was: Trader, swap: Swap, now: Trader) {
+  require now.values == was.values
+  require every fruit: Fruit {
+    now.stock.count(fruit)
+      == was.stock.count(fruit) + swap.give.count(fruit) - swap.get.count(fruit)
+  }
+
+  claim now.wealth() == was.wealth() + excess(swap, was.values)
 }

@@ -92,10 +92,6 @@ pub fn Chart.supposing(self, trader: Int, steps: [Offer]) -> Chart {
 // Counts the possibilities that give this fruit each value, from 1 up. A count of 0 is crossed off.
 pub fn Chart.row(self, fruit: Fruit) -> [Int; top_value] {
   claim every value: Value {
-    (result[value - 1] > 0) == any values in @possible { values.of(fruit) == value }
-  }
-
-  claim every value: Value {
     result[value - 1] == @possible.count(values => values.of(fruit) == value)
   }
 

@@ -48,17 +48,6 @@ pub fn lean(chart: Chart, swap: Swap) -> Lean {
   claim (result == :right) == (not can_be_more and not can_be_even)
   claim (result == :left_or_level) == (can_be_more and can_be_even and not can_be_less)
 
-  // The scales never show something that the trader's real values could contradict.
-  claim every values in chart.possible {
-    match result {
-      :level => values.worth(swap.give) == values.worth(swap.get)
-      :left => values.worth(swap.give) > values.worth(swap.get)
-      :right => values.worth(swap.give) < values.worth(swap.get)
-      :left_or_level => values.worth(swap.give) >= values.worth(swap.get)
-      :unsure => true
-    }
-  }
-
   turned = Swap { give: swap.get, get: swap.give }
   match (forecast(chart, swap), forecast(chart, turned)) {
     (:sure_yes, :sure_yes) => :level

@@ -1,8 +1,7 @@
 // Today's trades, and what each one overpaid.
 import ./boats { Offer }
-import ./fruit { Fruit }
 import ./sight { Entry, Sight }
-import ./values { Swap, Values }
+import ./values { Values, excess }
 import ./visit { Solution }
 
 // `overpaid` has an amount for each trade, on the scale of the traders' values, and `costliest` is
@@ -42,10 +41,6 @@ pub spec fn are_costs(costs: Costs, trades: [Offer], values: [Values]) -> Bool {
         and (every earlier in 0..at { amounts[earlier] < amounts[at] })
       none => every amount in amounts { amount <= 0 }
     })
-}
-
-pub spec fn excess(swap: Swap, values: Values) -> Int {
-  Fruit.all.sum(fruit => (swap.give.count(fruit) - swap.get.count(fruit)) * values.of(fruit))
 }
 
 fn costs_of(trades: [Offer], solution: Solution) -> Costs {

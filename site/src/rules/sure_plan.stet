@@ -1,12 +1,11 @@
 // A plan that's called sure, and fills the list, really does win, with the stars that it showed.
-import ./boats { Boats, Cargo, Offer, Trader, is_swap }
+import ./boats { Boats, Cargo, Offer, is_swap, stock_is_worth_more }
 import ./dead_end { is_dead_end, is_history, no_way_out }
-import ./fruit { Fruit }
 import ./plan { has_both_baskets }
 import ./score { Stars }
 import ./sight { Entry }
 import ./summary { Summary, is_summary, sum_up }
-import ./values { Swap, Values }
+import ./values { Values }
 import ./verdict { Walk }
 import ./visit { Visit, follows, no_fair_swap_is_blocked, sight_allows_what_the_rules_do }
 
@@ -129,7 +128,7 @@ proof fn is_no_dead_end(walk: Walk, needed: Int, at: Int, states: [Boats], partn
     (boats, offer) = (states[partners.size], walk.offers[at])
     next = reloaded(boats, offer.to, walk.cargos[at + 1])
     is_accepted(walk, at, boats)
-    is_no_poorer(boats.traders[offer.to], offer.swap, next.traders[offer.to])
+    stock_is_worth_more(boats.traders[offer.to], offer.swap, next.traders[offer.to])
     keeps_course(walk, at, boats, next)
     is_no_dead_end(walk, needed, at + 1, states + [next], partners + [offer.to])
   }
@@ -144,16 +143,6 @@ spec fn reloaded(boats: Boats, trader: Int, cargo: Cargo) -> Boats {
   }
 
   next
-}
-
-proof fn is_no_poorer(was: Trader, swap: Swap, now: Trader) {
-  require now.values == was.values and was.values.accepts(swap)
-  require every fruit: Fruit {
-    now.stock.count(fruit)
-      == was.stock.count(fruit) + swap.give.count(fruit) - swap.get.count(fruit)
-  }
-
-  claim now.wealth() >= was.wealth()
 }
 
 proof fn stays_won(walk: Walk, visits: [Visit], won: Int, at: Int) {

@@ -1,11 +1,37 @@
 // A receipt squares with what's in the boats, however the game has gone.
-import ./boats { Boats, Offer, Trader, is_swap }
+import ./boats { Boats, Offer, is_swap, stock_is_worth_more }
 import ./fruit { Fruit }
 import ./game { Game }
 import ./market { Market }
-import ./receipt { Receipt, accepted_on, excess }
-import ./values { Swap }
+import ./receipt { Receipt, accepted_on }
+import ./values { excess }
 import ./visit { Move, Visit, follows }
+
+// The move's offer, if that got a yes.
+spec fn trade_made(before: Visit, move: Move, after: Visit) -> Offer? {
+  if move is :offer(offer) and after.log.get(before.log.size)?.is_yes == true {
+    offer
+  } else {
+    none
+  }
+}
+
+// A yes adds one line at the end of the receipt, a new day empties it, and nothing else changes it.
+proof fn one_move_adds_at_most_a_trade(before: Visit, move: Move, after: Visit) {
+  require follows(before, move, after)
+
+  spec earlier = accepted_on(before.day, before.log)
+  spec now = accepted_on(after.day, after.log)
+  claim if trade_made(before, move, after) is some(offer) {
+    now == earlier + [offer]
+      and before.boats.allows(offer)
+      and is_swap(before.boats, offer, after.boats)
+  } else if after.day != before.day {
+    now.is_empty() and after.boats == after.market.opening
+  } else {
+    now == earlier and after.boats == before.boats
+  }
+}
 
 // What the player has of a fruit after making these trades, starting from ten pineapples.
 spec fn held_after(trades: [Offer], fruit: Fruit) -> Int {
@@ -39,14 +65,9 @@ proof fn one_move_keeps_the_tally(before: Visit, move: Move, after: Visit) {
     and lead_to(accepted_on(before.day, before.log), before.boats)
   claim lead_to(accepted_on(after.day, after.log), after.boats)
 
-  (earlier, now) = (accepted_on(before.day, before.log), accepted_on(after.day, after.log))
-  if after.day != before.day {
-    prove now.is_empty()
-  } else if move is :offer(offer)
-      and after.log.size > before.log.size
-      and after.log[before.log.size].is_yes {
-    prove now == earlier + [offer]  // A yes adds one line at the end.
-    one_more_trade(earlier, before.boats, offer, after.boats)
+  one_move_adds_at_most_a_trade(before, move, after)
+  if trade_made(before, move, after) is some(offer) {
+    one_more_trade(accepted_on(before.day, before.log), before.boats, offer, after.boats)
   }
 }
 
@@ -87,13 +108,14 @@ pub proof fn total_is_the_traders_gain(market: Market, moves: [Move], game: Game
 
 spec fn wealth(boats: Boats) -> Int { boats.traders.sum(trader => trader.wealth()) }
 
-spec fn gain(trade: Offer, market: Market) -> Int {
+// What a trade is worth to its trader, by their own values.
+spec fn worth_gained(trade: Offer, market: Market) -> Int {
   trader = market.opening.traders.get(trade.to) else return 0
   excess(trade.swap, trader.values)
 }
 
 spec fn is_accounted_for(visit: Visit) -> Bool {
-  accepted_on(visit.day, visit.log).sum(trade => gain(trade, visit.market))
+  accepted_on(visit.day, visit.log).sum(trade => worth_gained(trade, visit.market))
     == wealth(visit.boats) - wealth(visit.market.opening)
 }
 
@@ -111,16 +133,9 @@ proof fn one_move_keeps_the_account(before: Visit, move: Move, after: Visit) {
   require follows(before, move, after) and is_accounted_for(before)
   claim is_accounted_for(after)
 
-  (earlier, now) = (accepted_on(before.day, before.log), accepted_on(after.day, after.log))
-  if after.day != before.day {
-    prove now.is_empty()
-  } else if move is :offer(offer)
-      and after.log.size > before.log.size
-      and after.log[before.log.size].is_yes {
-    prove now == earlier + [offer]
+  one_move_adds_at_most_a_trade(before, move, after)
+  if trade_made(before, move, after) is some(offer) {
     one_trader_gains(before.boats, offer, after.boats)
-  } else {
-    prove now == earlier and after.boats == before.boats
   }
 }
 
@@ -129,14 +144,4 @@ proof fn one_trader_gains(before: Boats, offer: Offer, after: Boats) {
   claim wealth(after) == wealth(before) + excess(offer.swap, before.traders[offer.to].values)
 
   stock_is_worth_more(before.traders[offer.to], offer.swap, after.traders[offer.to])
-}
-
-proof fn stock_is_worth_more(was: Trader, swap: Swap, now: Trader) {
-  require now.values == was.values
-  require every fruit: Fruit {
-    now.stock.count(fruit)
-      == was.stock.count(fruit) + swap.give.count(fruit) - swap.get.count(fruit)
-  }
-
-  claim now.wealth() == was.wealth() + excess(swap, was.values)
 }

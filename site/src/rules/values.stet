@@ -37,3 +37,8 @@ pub fn Values.worth(self, basket: Basket) -> Int {
 }
 
 pub fn Values.accepts(self, swap: Swap) -> Bool { @worth(swap.give) >= @worth(swap.get) }
+
+// How much more the player's basket is worth than the trader's, by these values.
+pub spec fn excess(swap: Swap, values: Values) -> Int {
+  Fruit.all.sum(fruit => (swap.give.count(fruit) - swap.get.count(fruit)) * values.of(fruit))
+}

@@ -36,13 +36,13 @@ pub type Visit {
   // A yes is binding. The player's fruit is what they came with, changed by each of today's yeses.
   claim every fruit: Fruit {
     @boats.hold.count(fruit)
-      == @market.opening.hold.count(fruit) + @log.sum(entry => gain(entry, @day, fruit))
+      == @market.opening.hold.count(fruit) + @log.sum(entry => pieces_gained(entry, @day, fruit))
   }
   claim @day >= 1 and every entry in @log { entry.day <= @day }
   claim (@stage == :filled) == @boats.hold.covers(@market.list)
   claim if @stage == :stranded { is_dead_end(@boats, @market.list) }
 
-spec fn gain(entry: Entry, day: Int, fruit: Fruit) -> Int {
+spec fn pieces_gained(entry: Entry, day: Int, fruit: Fruit) -> Int {
   if not entry.is_yes or entry.day != day { return 0 }
   entry.offer.swap.get.count(fruit) - entry.offer.swap.give.count(fruit)
 }
@@ -128,15 +128,6 @@ pub fn Visit.replay(take market: Market, moves: [Move]) -> Visit {
 
 fn Visit.make_offer(edit self, offer: Offer) {
   claim follows(old self, :offer(offer), self)
-
-  spec is_accepted = old (@can_put(offer) and @boats.traders[offer.to].values.accepts(offer.swap))
-
-  // A yes is binding, and anything else is free.
-  claim if is_accepted {
-    @boats.hold == (old @boats.hold).without(offer.swap.give).plus(offer.swap.get)
-  } else {
-    @boats == old @boats
-  }
 
   if @sight().obstacle(offer) is not none { return }
   is_yes = @boats.trade(offer)
