@@ -15,7 +15,7 @@ const config = site.Config { base: "./" }
 claim before progress.wipe(_) { dialog.confirm returned true }
 
 // Nothing else writes to the journal, so nothing else can take back a move.
-// A plan is only ever written under a key of its own, as plan_store.stet claims.
+// A plan is only ever written under a key of its own, as saving.stet claims.
 claim never uses Storage.set except [progress.record, progress.wipe, plans.change]
 
 view Page() {

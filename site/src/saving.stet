@@ -85,6 +85,8 @@ pub fn save_game(number: Number, take changed: Journal) {
 }
 
 pub fn save_plan(number: Number, text: Text?) {
+  claim before Storage.set(_, key, _) { key.starts_with("pineapple-plan-") }
+
   if text != @saved_plans.get(number) and plan_store.write(number, text) {
     @saved_plans = plan_store.read()
   }

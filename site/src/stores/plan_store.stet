@@ -23,8 +23,4 @@ pub fn read() -> Map<Number, Text> {
 }
 
 // Returns false if storage refused it.
-pub fn write(number: Number, text: Text?) -> Bool {
-  claim before Storage.set(_, key, _) { key.starts_with(prefix) }
-
-  Storage.set(:unsent, key_of(number), text)
-}
+pub fn write(number: Number, text: Text?) -> Bool { Storage.set(:unsent, key_of(number), text) }
