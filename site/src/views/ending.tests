@@ -21,10 +21,15 @@ test "filling the list earns stars and reveals the values" {
   expect tab.name_of(css(".truth.lime")) == "really 4"
 }
 
+// This is the example in README.md.
 test "a refusal counts as an offer, but not toward what was overpaid" {
   tab = open_tab("/")
   offer(tab, "Arun", "1 pineapple", "3 coconuts")
-  win(tab)
+  expect tab.name_of(css(".chart-row.coconut")) == "coconut: 3–12"
+  offer(tab, "Arun", "4 pineapples", "8 coconuts")
+  expect tab.name_of(css(".chart-row.coconut")) == "coconut: 3"
+  offer(tab, "Mali", "5 coconuts", "10 limes")
+  expect tab.name_of(css(".prize .stars")) == "3 of 3 stars"
   expect tab.texts(css(".summary"))
     == ["It took you 3 offers, and you overpaid by 1 2/3 pineapples in all."]
 }
