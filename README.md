@@ -130,7 +130,7 @@ These are proved of the code in site/src/rules, for any market and any list of m
 - **The chart.** Every answer stays in the log. A chart has each combination that fits its own trader's answers, once, so rule 3 holds and the real values stay on it. The crosses, ranges, sure answers and scales are exact. A percentage is from 1 to 99, and less than a point from the truth.
 - **Days and stars.** You've won exactly when you hold the list, and no later move changes that. A declared dead end is real. A win earns the stars for its day and hour, so giving up leaves at most one. The map gives stars to just the markets that are won.
 - **Secrets.** The values and route are given out exactly when you've won or given up. Rule 5 holds: two markets with the same stock and list look the same after the same moves, until an answer differs or just one declares a dead end. The stock and list themselves do hint at the values.
-- **Plans.** A plan has at most 12 steps, each with fruit in both baskets. Adding, changing, removing or moving one leaves the others as they were, and in order. The only answer that changes a plan is a yes to its first step. Each verdict and summary follows the rules above, and the charts stay the real ones. A plan's percentage is the rounded share of the traders' combinations that accept every needed step. Rule 7 holds, and no dead end can cut it short.
+- **Plans.** A plan has at most 12 steps, each with fruit in both baskets. Adding, changing, removing or moving one leaves the others as they were, and in order. The only answer that changes a plan is a yes to its first step. Each step is judged exactly as `is_verdict` in verdict.stet says, and the charts stay the real ones. A summary gives just what the list would lack or the stars, and is sure exactly when every needed step is. A plan's percentage is the rounded share of the traders' combinations that accept every needed step. Rule 7 holds, and no dead end can cut it short.
 - **The receipt.** Rules 9 and 10 hold, on the scale where a pineapple is 6. Each trade can be paid from what the earlier ones left. There are amounts exactly when you've won or given up, none is negative, and their total is what the traders have gained. The right trade is called the costliest.
 - **Saving.** A move is added to the end of its game, and only a won game can be wiped. Neither touches another market, or a game that has changed since it was named. A journal that has games reads back as it was written. The list off the map has each market with moves, a damaged game or a plan, once and in order.
 - **Full storage.** Unsaved work is shown only while what it grew from is still what's saved. Wherever a tab shows anything but what's saved, that market is marked. A clash drops and marks just its own market's work, and the other markets' saved games are kept.
@@ -148,11 +148,11 @@ No proof says that the rules finish without a panic, that the page passes them t
 - **Trading.** The page gives the right reason when an offer can't be made. No answer covers a label.
 - **The chart.** A trader's answers are listed in order.
 - **Days and stars.** Noon comes after the right number of offers, and the map lights the right number of stars.
-- **Plans.** That share equals the steps' shares multiplied. A change is the one that you asked for, and clearing empties the plan. The shelves, scales and chart suit the step that's being picked. The button offers the steps in turn, and keeps rule 8. The rest of planning never writes to a game, which rule 6 needs.
+- **Plans.** A plan's percentage equals its steps' shares multiplied. A change is the one that you asked for, and clearing empties the plan. The shelves, scales and chart suit the step that's being picked. The button offers the steps in turn, and keeps rule 8. The rest of planning never writes to a game, which rule 6 needs.
 - **The receipt.** The amounts are written as the right fractions of a pineapple.
-- **Saving.** The page names the game that you saw, and saving a move never wipes one. The list starts after market 12, and finds the plans. Games outlast a crash, and the first release's still open.
+- **Saving.** The page names the game that you saw, and saving a move never wipes one. The list off the map starts after market 12, and finds the markets that have plans. Games outlast a crash, and those that the first release saved still open.
 - **Full storage.** The page reads storage before it saves, warns of the marks, and clears them at the right times, which rules 11 and 12 need. Two tabs are played against a model, with storage full at random.
-- **Damage.** The text is split and put together rightly, a damaged game's number is found, and a damaged plan is told from a sound one.
+- **Damage.** The journal's text is split and put together rightly, a damaged game's number is found, and a damaged plan is told from a sound one.
 
 ## The code
 
